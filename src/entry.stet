@@ -1,0 +1,48 @@
+// Statement lines, invoices and fees, which are all called entries.
+import json { Json }
+import time
+
+pub type Money = Decimal(2)
+
+// The limit leaves room to add up millions of amounts.
+pub type Amount = Money where -9_999_999_999.99 <= it <= 9_999_999_999.99
+
+// The bank's reference or the invoice's number. The client supplies it, so that the same entry
+// can't be recorded twice.
+pub type EntryId = Text
+  where is_id(it), "must be up to 100 ASCII characters, with a letter or digit and no outer spaces"
+
+fn is_id(text: Str) -> Bool {
+  text.size <= 100
+    and text.trim() == text
+    and text.bytes.all(byte => byte is ' '..='~')
+    and text.bytes.any(byte => byte.is_letter() or byte.is_digit())
+}
+
+pub type Description = Text where it.size <= 500, "must be at most 500 bytes"
+
+pub type Kind = line | invoice | fee
+
+// Each kind has its own ids, so an entry's key is the name of its kind and its id.
+pub type EntryKey = (Text, Text)
+
+pub fn Kind.key(self, id: Str) -> EntryKey { (@name, id) }
+
+// What a bookkeeper says about an entry. A line is positive for a deposit, an invoice for money
+// that's owed to the business, and a fee for money that it's charged.
+pub data Details { date: time.Date, amount: Amount, description: Description }
+
+pub data Entry { details: Details }
+
+// An entry as a client sends it.
+pub data NewEntry { id: EntryId, date: time.Date, amount: Amount, description: Description = "" }
+pub NewEntry is Json
+
+pub fn NewEntry.details(self) -> Details {
+  Details { date: @date, amount: @amount, description: @description }
+}
+
+test "an id has one spelling, and can go in a path" {
+  expect is_id(each("7", "INV-001", "#1001", "2027/04 b"))
+  expect not is_id(each("", "..", " a", "a ", "a\tb", "é1", "a".repeat(101)))
+}
