@@ -2,8 +2,9 @@
 // scene starts on 1 March 2027.
 import json
 import server/scenarios { Reply, TestClient, as_user }
+import ./main
 
-pub const tokens = [
+const tokens = [
   "OWNER_TOKENS=olga:olga-0123456789abcdef",
   "BOOKKEEPER_TOKENS=ann:ann-0123456789abcdef,bo:bo-0123456789abcdef",
 ]
@@ -24,3 +25,5 @@ pub fn record(path: Str, id: Str, date: Str, amount: Str) {
 pub fn is_refused(reply: Reply, status: Int, code: Str) -> Bool {
   reply.status() == status and reply.text_at("error") == code
 }
+
+pub fn with_server(scene: fn()) { scenarios.run(main.main, settings: tokens, scene) }

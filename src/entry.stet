@@ -10,13 +10,16 @@ pub type Amount = Money where -9_999_999_999.99 <= it <= 9_999_999_999.99
 // The bank's reference or the invoice's number. The client supplies it, so that the same entry
 // can't be recorded twice.
 pub type EntryId = Text
-  where is_id(it), "must be up to 100 ASCII characters, with a letter or digit and no outer spaces"
+  where is_id(it), "must be 1 to 100 letters, digits, inner spaces or any of -_.:#/+"
 
+const id_marks = ascii_set(" -_.:#/+")
+
+// An id goes in a path, where the server refuses a part that's only dots.
 fn is_id(text: Str) -> Bool {
-  text.size <= 100
+  1 <= text.size <= 100
     and text.trim() == text
-    and text.bytes.all(byte => byte is ' '..='~')
-    and text.bytes.any(byte => byte.is_letter() or byte.is_digit())
+    and text.bytes.all(byte => byte.is_letter() or byte.is_digit() or id_marks.has(byte))
+    and text.split('/').all(part => part.trim() != "." and part.trim() != "..")
 }
 
 pub type Description = Text where it.size <= 500, "must be at most 500 bytes"
@@ -44,5 +47,7 @@ pub fn NewEntry.details(self) -> Details {
 
 test "an id has one spelling, and can go in a path" {
   expect is_id(each("7", "INV-001", "#1001", "2027/04 b"))
-  expect not is_id(each("", "..", " a", "a ", "a\tb", "é1", "a".repeat(101)))
+  expect not is_id(
+    each("", "..", "a/../b", "a%2Fb", "a\\b", " a", "a ", "a\tb", "é1", "a".repeat(101))
+  )
 }

@@ -1,10 +1,8 @@
 // Scenes about the server as a whole.
 import server/scenarios { anonymous, kill, start }
-import ./desk { entry_json, is_refused, person, record }
+import ./desk { entry_json, is_refused, person, record, with_server }
 
 with scenarios
-
-fn with_server(scene: fn()) { scenarios.run(main, settings: desk.tokens, scene) }
 
 test "only a listed token signs in" {
   with_server(() => {

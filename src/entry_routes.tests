@@ -1,0 +1,53 @@
+import server/scenarios
+import ./desk { entry_json, person, record, with_server }
+import ./entry { EntryId }
+
+with scenarios
+
+test "each kind of entry has its own ids" {
+  with_server(() => {
+    record("/lines", "7", "2027-01-15", "1")
+    record("/invoices", "7", "2027-01-15", "2")
+    record("/fees", "7", "2027-01-15", "3")
+    bo = person("bo")
+    expect bo.get("/lines/7").json_at("amount") == "1.00"
+    expect bo.delete("/invoices/7").status() == 204
+    expect bo.get("/invoices/7").status() == 404 and bo.delete("/invoices/7").status() == 404
+    expect bo.get("/fees/7").json_at("amount") == "3.00"
+    expect bo.get("/receipts/7").status() == 404
+  })
+}
+
+test "any id that's accepted can be read and deleted" {
+  with_server(() => {
+    var ids: List<Text> = ["2027/04", "#1001", "a/../b", "a%2Fb", "a\\b", "a?b;c", "a+b:c"]
+    parts = ["", "a", ".", "/", " "]
+    for a in parts {
+      for b in parts {
+        for c in parts { ids.push_unique("{a}{b}{c}") }
+      }
+    }
+
+    bo = person("bo")
+    for id in ids {
+      added = bo.post("/invoices", entry_json(id, "2027-01-15", "2"))
+      expect added.status() == if EntryId.of(id) is none { 400 } else { 201 }
+      if added.status() == 400 { continue }
+      path = "/invoices/{id.percent_encode()}"
+      expect bo.get(path).text_at("id") == id
+      expect bo.delete(path).status() == 204
+    }
+  })
+}
+
+test "a list comes in pages, in the order of its ids" {
+  with_server(() => {
+    for id in ["c", "a", "b"] { record("/fees", id, "2027-01-15", "1") }
+    record("/lines", "d", "2027-01-15", "1")
+    first = person("bo").get("/fees?limit=2")
+    expect first.int_at("items.size") == 2 and first.text_at("items.0.id") == "a"
+    second = person("bo").get("/fees?limit=2&from={first.text_at("next")}")
+    expect second.int_at("items.size") == 1 and second.text_at("items.0.id") == "c"
+    expect second.json_at("next") == "null"
+  })
+}
