@@ -1,4 +1,5 @@
 // Statement lines, invoices and fees, which are all called entries.
+import csv
 import json { Json }
 import time
 
@@ -39,7 +40,7 @@ pub data Entry { details: Details }
 
 // An entry as a client sends it.
 pub data NewEntry { id: EntryId, date: time.Date, amount: Amount, description: Description = "" }
-pub NewEntry is Json
+pub NewEntry is Json, csv.Csv
 
 pub fn NewEntry.details(self) -> Details {
   Details { date: @date, amount: @amount, description: @description }

@@ -10,9 +10,11 @@ import server/saved_state
 import ./access { People }
 import ./entry_routes
 import ./state { database }
+import ./statements
 
 fn add_routes(edit router: http.Router<Text>) {
   entry_routes.add_routes(edit router)
+  statements.add_routes(edit router)
   router.health("/healthz", () => true)
 }
 

@@ -1,0 +1,84 @@
+// Imports a bank statement from CSV.
+import csv
+import error
+import json { Json }
+import server/http { Request, Response, SignedIn }
+import server/verbs { Verbs }
+import ./entry { Entry, Kind, NewEntry }
+import ./state { database }
+
+// A statement is saved in one change, which other writers wait for.
+const max_lines = 10_000
+const max_columns = 100
+
+pub fn add_routes(edit router: http.Router<Text>) {
+  router.with(http.Options { max_body: 8 << 20, cpu: 2s }, group => {
+    group.write("POST /statements", import_statement)
+  })
+}
+
+// `row` is the number that a spreadsheet shows beside the line.
+data StatementLine { row: Int, line: NewEntry }
+
+fn read_lines(text: Str) -> List<StatementLine> {
+  var reader = csv.named_reader(text, ',', max_cells: max_columns)
+  reader.rename_columns(name => name.trim().lower_ascii())
+  if not ["id", "date", "amount"].all(name => reader.names.has(name)) {
+    fail error.bad_request("The first row has to name the columns id, date and amount.")
+  }
+
+  options = csv.RecordOptions { allow_missing: ["description"], trim_cells: true }
+  var lines = List<StatementLine>(), ids = Set<Text>()
+  while reader.next() {
+    if reader.row.all(cell => cell.is_blank()) { continue }
+    if lines.size == max_lines {
+      fail error.new(413, "A statement has at most {max_lines} lines.")
+    }
+
+    row = reader.row_number
+    line = reader.decode<NewEntry>(options)
+
+    // Two rows that look the same may be two payments, so neither is dropped.
+    if ids.has(line.id) {
+      fail error.bad_request("Row {row} repeats an id.", code: "id_repeated")
+    }
+
+    ids.add(line.id)
+    lines.push(StatementLine { row, line })
+  }
+
+  lines
+}
+
+fn read_statement(bytes: [u8]) -> List<StatementLine> fails error.Error {
+  text = bytes.utf8() else fail error.bad_request("A statement has to be in UTF-8.")
+  read_lines(text) catch e {
+    match e {
+      csv.ParseError(problem) => fail problem.error()
+      csv.RecordError(problem) => fail problem.error()
+      error.Error(problem) => fail problem
+    }
+  }
+}
+
+data Imported is Json { added: Int, already_there: Int }
+
+// Statements often overlap, so a line that's already there is skipped if it's exactly the same.
+fn import_statement(caller: SignedIn<Text>, request: Request, body: http.Body) -> Response {
+  lines = read_statement(body.bytes)
+  database.write(request, caller, (state, _) => {
+    var added = 0
+    for StatementLine { row, line } in lines {
+      key = Kind.line.key(line.id)
+      if state.entries.get(key) is some(known) {
+        if known.details == line.details() { continue }
+        fail error.conflict("Row {row} has the id of a different line.", code: "id_taken")
+      }
+
+      state.entries.insert(key, Entry { details: line.details() })
+      added += 1
+    }
+
+    http.json_of(200, Imported { added, already_there: lines.size - added })
+  })
+}

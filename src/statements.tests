@@ -1,0 +1,50 @@
+import server/scenarios { Reply }
+import ./desk { is_refused, person, with_server }
+
+with scenarios
+
+fn upload(rows: Str) -> Reply {
+  person("ann").post("/statements", "id,date,amount\n{rows}", :text)
+}
+
+fn line_count() -> Int { person("ann").get("/lines").int_at("items.size") }
+
+test "a statement is read as a spreadsheet saves it" {
+  with_server(() => {
+    file = "\u{feff}Date, ID ,Balance,Description,Amount\r\n2027-01-05,L1,9,\"Acme, Inc\", -12.5\r\n,,,,\r\n"
+    expect person("ann").post("/statements", file, :text).int_at("added") == 1
+    line = person("bo").get("/lines/L1")
+    expect line.json_at("amount") == "-12.50" and line.text_at("description") == "Acme, Inc"
+  })
+}
+
+test "statements that overlap record each line once" {
+  with_server(() => {
+    expect upload("L1,2027-01-05,10\nL2,2027-01-06,20").body == `{"added":2,"already_there":0}`
+    expect upload("L2,2027-01-06,20\nL3,2027-01-06,20").body == `{"added":1,"already_there":1}`
+    expect line_count() == 3
+  })
+}
+
+test "a statement with a bad row adds nothing" {
+  with_server(() => {
+    expect upload("L1,2027-01-05,10").status() == 200
+    changed = upload("L2,2027-01-06,20\nL1,2027-01-05,11")
+    expect is_refused(changed, 409, "id_taken") and changed.contains("Row 3")
+    expect is_refused(upload("L2,2027-01-06,20\nL2,2027-01-06,20"), 400, "id_repeated")
+    for row in [
+      "L3,2027-01-06,0.001", "L3,2027-01-06,\"1,50\"", "L3,2027-01-06,", "L3,1/6/27,1", "L3", "\"",
+    ] {
+      expect upload("L2,2027-01-06,20\n{row}").status() == 400
+    }
+
+    expect line_count() == 1
+  })
+}
+
+test "a file that isn't a statement is refused" {
+  with_server(() => {
+    expect person("ann").post("/statements", each("", "L1,2027-01-05,10"), :text).status() == 400
+    expect person("ann").call_with_bytes("POST", "/statements", [0xff]).status() == 400
+  })
+}
