@@ -27,3 +27,19 @@ pub fn is_refused(reply: Reply, status: Int, code: Str) -> Bool {
 }
 
 pub fn with_server(scene: fn()) { scenarios.run(main.main, settings: tokens, scene) }
+
+// A deposit of 291.30 covers three invoices, less a fee.
+pub fn record_january() {
+  record("/lines", "L1", "2027-01-15", "291.30")
+  for id in ["I1", "I2", "I3"] { record("/invoices", id, "2027-01-04", "100") }
+  record("/fees", "F1", "2027-01-15", "8.70")
+}
+
+pub const january_match = `{"line":"L1","invoices":["I1","I2","I3"],"fees":["F1"]}`
+
+// Returns the match's id.
+pub fn add_match(body: Str) -> Text {
+  reply = person("ann").post("/matches", body)
+  expect reply.status() == 201
+  reply.text_at("id")
+}

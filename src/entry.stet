@@ -36,7 +36,8 @@ pub fn Kind.key(self, id: Str) -> EntryKey { (@name, id) }
 // that's owed to the business, and a fee for money that it's charged.
 pub data Details { date: time.Date, amount: Amount, description: Description }
 
-pub data Entry { details: Details }
+// `match_id` is the live match that it's in.
+pub data Entry { details: Details, match_id: Text? = none }
 
 // An entry as a client sends it.
 pub data NewEntry { id: EntryId, date: time.Date, amount: Amount, description: Description = "" }

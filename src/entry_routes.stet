@@ -1,11 +1,12 @@
 // The routes for statement lines, invoices and fees.
 import error
 import json { Json }
-import time
 import server/http { Created, Reply, Request, Response, SignedIn, WithSlashes }
 import server/verbs { Verbs }
-import ./entry { Entry, Kind, Money, NewEntry }
+import ./books
+import ./entry { Kind, NewEntry }
 import ./state { database }
+import ./views { EntryView }
 
 pub fn add_routes(edit router: http.Router<Text>) {
   router.write("POST /:collection", add)
@@ -23,13 +24,6 @@ table Collection | kind: Kind {
 
 Collection is Json
 
-data EntryView is Json { id: Text, date: time.Date, amount: Money, description: Text }
-
-fn view(id: Str, entry: Entry) -> EntryView {
-  details = entry.details
-  EntryView { id, date: details.date, amount: details.amount, description: details.description }
-}
-
 fn add(
   caller: SignedIn<Text>,
   request: Request,
@@ -37,11 +31,8 @@ fn add(
   new: NewEntry,
 ) -> Response {
   database.write(request, caller, (state, _) => {
-    key = collection.kind.key(new.id)
-    if state.entries.has(key) { fail error.conflict("That id is in use.", code: "id_taken") }
-    entry = Entry { details: new.details() }
-    state.entries.insert(key, entry)
-    Created(view(new.id, entry)).respond()
+    entry = books.add_entry(edit state, collection.kind.key(new.id), new.details())
+    Created(views.of_entry(new.id, entry)).respond()
   })
 }
 
@@ -54,13 +45,13 @@ EntryPage is Json { writes_null = true }
 fn list(_: SignedIn<Text>, request: Request, collection: Collection, wanted: Wanted) -> EntryPage {
   database.read(request, state => {
     rows = state.entries.all().under(collection.kind.name)
-    page = rows.page(wanted.from, wanted.limit, ((_, id), entry) => view(id, entry))
+    page = rows.page(wanted.from, wanted.limit, ((_, id), entry) => views.of_entry(id, entry))
     EntryPage { items: page.items, next: page.next }
   })
 }
 
 fn show(_: SignedIn<Text>, collection: Collection, id: WithSlashes) -> EntryView {
-  view(id.text, error.found(database.state().entries.get(collection.kind.key(id.text))))
+  views.of_entry(id.text, error.found(database.state().entries.get(collection.kind.key(id.text))))
 }
 
 fn delete(
@@ -70,9 +61,7 @@ fn delete(
   id: WithSlashes,
 ) -> Response {
   database.write(request, caller, (state, _) => {
-    key = collection.kind.key(id.text)
-    _ = error.found(state.entries.get(key))
-    state.entries.remove(key)
+    books.delete_entry(edit state, collection.kind.key(id.text))
     http.empty(204)
   })
 }

@@ -9,12 +9,14 @@ import server/http
 import server/saved_state
 import ./access { People }
 import ./entry_routes
+import ./match_routes
 import ./state { database }
 import ./statements
 
 fn add_routes(edit router: http.Router<Text>) {
   entry_routes.add_routes(edit router)
   statements.add_routes(edit router)
+  match_routes.add_routes(edit router)
   router.health("/healthz", () => true)
 }
 
@@ -23,7 +25,7 @@ fn main() {
   host = settings.host("HOST") else "127.0.0.1"
   port = settings.port("PORT") else 8080
   people = People.from_settings()
-  http_config = http.Config { max_body: 65_536, staff_role: access.owner_role }
+  http_config = http.Config { max_body: 256 << 10, staff_role: access.owner_role }
 
   // Check the settings first, since opening the data may upgrade it, and that can't be undone.
   http_config.validate(host)

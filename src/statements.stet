@@ -4,7 +4,8 @@ import error
 import json { Json }
 import server/http { Request, Response, SignedIn }
 import server/verbs { Verbs }
-import ./entry { Entry, Kind, NewEntry }
+import ./books
+import ./entry { Kind, NewEntry }
 import ./state { database }
 
 // A statement is saved in one change, which other writers wait for.
@@ -75,7 +76,7 @@ fn import_statement(caller: SignedIn<Text>, request: Request, body: http.Body) -
         fail error.conflict("Row {row} has the id of a different line.", code: "id_taken")
       }
 
-      state.entries.insert(key, Entry { details: line.details() })
+      _ = books.add_entry(edit state, key, line.details())
       added += 1
     }
 

@@ -1,0 +1,46 @@
+// The routes for matches.
+import error
+import json { Json }
+import server/http { Created, Reply, Request, Response, SignedIn }
+import server/verbs { Verbs }
+import ./books { Pick }
+import ./entry { EntryId }
+import ./state { database }
+import ./views { MatchView }
+
+pub fn add_routes(edit router: http.Router<Text>) {
+  router.write("POST /matches", add)
+  router.read("GET /matches/:id", show)
+  router.write("DELETE /matches/:id", undo)
+}
+
+data NewMatch is Json { line: EntryId, invoices: List<EntryId> = [], fees: List<EntryId> = [] }
+
+fn NewMatch.picks(self) -> List<Pick> {
+  var picks: List<Pick> = [Pick { kind: :line, id: @line, field: "line" }]
+  for at, id in @invoices {
+    picks.push(Pick { kind: :invoice, id, field: "invoices[{at}]" })
+  }
+
+  for at, id in @fees { picks.push(Pick { kind: :fee, id, field: "fees[{at}]" }) }
+  picks
+}
+
+fn add(caller: SignedIn<Text>, request: Request, new: NewMatch) -> Response {
+  database.write(request, caller, (state, tx) => {
+    id = tx.new_id()
+    made = books.add_match(edit state, tx, id, new.picks())
+    Created(views.of_match(id, made)).respond()
+  })
+}
+
+fn show(_: SignedIn<Text>, id: Str) -> MatchView {
+  views.of_match(id, error.found(database.state().matches.get(id)))
+}
+
+fn undo(caller: SignedIn<Text>, request: Request, id: Str) -> Response {
+  database.write(request, caller, (state, _) => {
+    books.undo_match(edit state, id)
+    http.empty(204)
+  })
+}

@@ -1,0 +1,30 @@
+// A match: one statement line, and the invoices and fees that explain it.
+import ./entry { Amount, EntryKey, Kind, Money }
+
+// A part keeps its entry's amount, so that a reversed match still reads right if that entry is
+// deleted.
+pub data Part { kind: Kind, id: Text, amount: Amount }
+
+pub fn Part.key(self) -> EntryKey { @kind.key(@id) }
+
+pub data Match { parts: List<Part>, by: Text, at: Moment }
+
+pub fn total(parts: [Part], kind: Kind) -> Money {
+  parts.sum(part => if part.kind == kind { Money(part.amount) } else { Money(0) })
+}
+
+// What the invoices come to, less the fees.
+pub fn net(parts: [Part]) -> Money { total(parts, :invoice) - total(parts, :fee) }
+
+pub fn is_balanced(parts: [Part]) -> Bool { net(parts) == total(parts, :line) }
+
+test "fees count against invoices, to the cent" {
+  line = Part { kind: :line, id: "L", amount: 0.2 }
+  invoice = Part { kind: :invoice, id: "I", amount: 0.3 }
+  expect is_balanced([line, invoice, Part { kind: :fee, id: "F", amount: 0.1 }])
+  expect not is_balanced([
+    line,
+    invoice,
+    Part { kind: :fee, id: "F", amount: each(0.09, 0.11, -0.1) },
+  ])
+}
