@@ -8,7 +8,7 @@ import ./state { State }
 
 pub fn add_entry(edit state: State, key: EntryKey, details: Details) -> Entry {
   if state.entries.has(key) { fail error.conflict("That id is in use.", code: "id_taken") }
-  entry = Entry { details }
+  entry = Entry { details, month: details.date.year_month() }
   state.entries.insert(key, entry)
   entry
 }
@@ -49,18 +49,19 @@ fn free_parts(state: State, picks: [Pick]) -> List<Part> {
   parts
 }
 
-pub fn add_match(edit state: State, tx: Tx, id: Str, picks: [Pick]) -> Match {
-  parts = free_parts(state, picks)
+pub fn add_match(edit state: State, tx: Tx, id: Str, line_id: Str, items: [Pick]) -> Match {
+  parts = free_parts(state, [Pick { kind: :line, id: line_id, field: "line" }] + items)
   if not matching.is_balanced(parts) {
     (net, due) = (matching.net(parts), matching.total(parts, :line))
     fail error.new(422, "The items come to {net}, but the line is {due}.", code: "unbalanced")
   }
 
+  month = state.entries.get(Kind.line.key(line_id))?.month else panic("free_parts has found it")
   for part in parts {
     _ = state.entries.update(part.key(), entry => { entry.match_id = id })
   }
 
-  made = Match { parts, by: tx.user_id, at: tx.now }
+  made = Match { parts, month, by: tx.user_id, at: tx.now }
   state.matches.insert(id, made)
   made
 }

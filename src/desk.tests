@@ -43,3 +43,9 @@ pub fn add_match(body: Str) -> Text {
   expect reply.status() == 201
   reply.text_at("id")
 }
+
+pub fn report(month: Str) -> Reply {
+  reply = person("olga").get("/months/{month}/report")
+  expect reply.status() == 200
+  reply
+}

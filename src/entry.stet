@@ -36,8 +36,8 @@ pub fn Kind.key(self, id: Str) -> EntryKey { (@name, id) }
 // that's owed to the business, and a fee for money that it's charged.
 pub data Details { date: time.Date, amount: Amount, description: Description }
 
-// `match_id` is the live match that it's in.
-pub data Entry { details: Details, match_id: Text? = none }
+// `month` is the month that it's booked in, and `match_id` is the live match that it's in.
+pub data Entry { details: Details, month: time.YearMonth, match_id: Text? = none }
 
 // An entry as a client sends it.
 pub data NewEntry { id: EntryId, date: time.Date, amount: Amount, description: Description = "" }

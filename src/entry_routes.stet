@@ -37,15 +37,22 @@ fn add(
 }
 
 type PageSize = Int where 1 <= it <= 1_000
-data Wanted is http.Query { from: Text = "", limit: PageSize = 100 }
+data Wanted is http.Query { unmatched: Bool = false, from: Text = "", limit: PageSize = 100 }
 
 data EntryPage { items: List<EntryView>, next: Text? }
 EntryPage is Json { writes_null = true }
 
 fn list(_: SignedIn<Text>, request: Request, collection: Collection, wanted: Wanted) -> EntryPage {
   database.read(request, state => {
-    rows = state.entries.all().under(collection.kind.name)
-    page = rows.page(wanted.from, wanted.limit, ((_, id), entry) => views.of_entry(id, entry))
+    kind = collection.kind.name
+    page = if wanted.unmatched {
+      rows = state.entries.all_with_key(it => it.unmatched, kind)
+      rows.page(wanted.from, wanted.limit, ((_, id), entry) => views.of_entry(id, entry))
+    } else {
+      rows = state.entries.all().under(kind)
+      rows.page(wanted.from, wanted.limit, ((_, id), entry) => views.of_entry(id, entry))
+    }
+
     EntryPage { items: page.items, next: page.next }
   })
 }

@@ -10,6 +10,7 @@ import server/saved_state
 import ./access { People }
 import ./entry_routes
 import ./match_routes
+import ./month_routes
 import ./state { database }
 import ./statements
 
@@ -17,6 +18,7 @@ fn add_routes(edit router: http.Router<Text>) {
   entry_routes.add_routes(edit router)
   statements.add_routes(edit router)
   match_routes.add_routes(edit router)
+  month_routes.add_routes(edit router)
   router.health("/healthz", () => true)
 }
 

@@ -16,8 +16,8 @@ pub fn add_routes(edit router: http.Router<Text>) {
 
 data NewMatch is Json { line: EntryId, invoices: List<EntryId> = [], fees: List<EntryId> = [] }
 
-fn NewMatch.picks(self) -> List<Pick> {
-  var picks: List<Pick> = [Pick { kind: :line, id: @line, field: "line" }]
+fn NewMatch.items(self) -> List<Pick> {
+  var picks = List<Pick>()
   for at, id in @invoices {
     picks.push(Pick { kind: :invoice, id, field: "invoices[{at}]" })
   }
@@ -29,7 +29,7 @@ fn NewMatch.picks(self) -> List<Pick> {
 fn add(caller: SignedIn<Text>, request: Request, new: NewMatch) -> Response {
   database.write(request, caller, (state, tx) => {
     id = tx.new_id()
-    made = books.add_match(edit state, tx, id, new.picks())
+    made = books.add_match(edit state, tx, id, new.line, new.items())
     Created(views.of_match(id, made)).respond()
   })
 }

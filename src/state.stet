@@ -1,12 +1,31 @@
 // The stored data, and the rules that every change to it has to pass.
+import time { YearMonth }
 import server/saved_state { Tx }
 import server/store
-import ./entry { Entry, EntryKey }
+import ./entry { Entry, EntryKey, Kind }
 import ./matching { Match, Part }
 
+pub data EntryIndexes {
+  unmatched: store.Index<Text>,  // by the name of their kind
+  line_month: store.Index<YearMonth>,
+}
+
+pub EntryIndexes is store.Indexes<EntryKey, Entry> {
+  fn add_keys(edit self, key: EntryKey, entry: Entry) {
+    if entry.match_id is none { @unmatched.add(key.0) }
+    if key.0 == Kind.line.name { @line_month.add(entry.month) }
+  }
+}
+
+pub data MatchIndexes { month: store.Index<YearMonth> }
+
+pub MatchIndexes is store.Indexes<Text, Match> {
+  fn add_keys(edit self, _id: Text, made: Match) { @month.add(made.month) }
+}
+
 pub type State {
-  pub entries: store.Table<EntryKey, Entry> = store.Table(),
-  pub matches: store.Table<Text, Match> = store.Table(),
+  pub entries: store.Table<EntryKey, Entry, store.InMemory, EntryIndexes> = store.Table(),
+  pub matches: store.Table<Text, Match, store.InMemory, MatchIndexes> = store.Table(),
 }
 
 pub State is store.Tables

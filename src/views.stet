@@ -5,7 +5,15 @@ import time
 import ./entry { Entry, Kind, Money }
 import ./matching { Match }
 
-pub data EntryView { id: Text, date: time.Date, amount: Money, description: Text, match_id: Text? }
+pub data EntryView {
+  id: Text,
+  date: time.Date,
+  month: time.YearMonth,
+  amount: Money,
+  description: Text,
+  match_id: Text?,
+}
+
 pub EntryView is Json { writes_null = true }
 
 pub fn of_entry(id: Str, entry: Entry) -> EntryView {
@@ -13,6 +21,7 @@ pub fn of_entry(id: Str, entry: Entry) -> EntryView {
   EntryView {
     id,
     date: details.date,
+    month: entry.month,
     amount: details.amount,
     description: details.description,
     match_id: entry.match_id,
@@ -23,6 +32,7 @@ pub data PartView { id: Text, amount: Money }
 
 pub data MatchView {
   id: Text,
+  month: time.YearMonth,
   line: PartView,
   invoices: List<PartView>,
   fees: List<PartView>,
@@ -35,7 +45,7 @@ pub MatchView is Json
 pub fn of_match(id: Str, made: Match) -> MatchView {
   [line] = parts_of(made, :line) else panic("a saved match has one line")
   (invoices, fees) = (parts_of(made, :invoice), parts_of(made, :fee))
-  MatchView { id, line, invoices, fees, by: made.by, at: made.at }
+  MatchView { id, month: made.month, line, invoices, fees, by: made.by, at: made.at }
 }
 
 fn parts_of(made: Match, kind: Kind) -> List<PartView> {
