@@ -1,20 +1,29 @@
 // The changes that people make to the books. Each runs inside one change of the store, so it checks
 // and acts with no other request in between, and saves nothing if it fails.
 import error
+import time { YearMonth }
 import server/saved_state { Tx }
+import ./access
 import ./entry { Details, Entry, EntryKey, Kind }
 import ./matching { Match, Part }
-import ./state { State }
+import ./reports
+import ./state { has_ended, Lock, State }
+
+// What belongs in a locked month is booked in the earliest open one.
+fn booking_month(state: State, month: YearMonth) -> YearMonth {
+  if state.is_open(month) { month } else { state.open_from }
+}
 
 pub fn add_entry(edit state: State, key: EntryKey, details: Details) -> Entry {
   if state.entries.has(key) { fail error.conflict("That id is in use.", code: "id_taken") }
-  entry = Entry { details, month: details.date.year_month() }
+  entry = Entry { details, month: booking_month(state, details.date.year_month()) }
   state.entries.insert(key, entry)
   entry
 }
 
 pub fn delete_entry(edit state: State, key: EntryKey) {
   entry = error.found(state.entries.get(key))
+  if not state.is_open(entry.month) { fail error.conflict("Its month is locked.", code: "locked") }
   if entry.match_id is not none {
     fail error.conflict("It's in a live match.", code: "matched")
   }
@@ -56,18 +65,22 @@ pub fn add_match(edit state: State, tx: Tx, id: Str, line_id: Str, items: [Pick]
     fail error.new(422, "The items come to {net}, but the line is {due}.", code: "unbalanced")
   }
 
-  month = state.entries.get(Kind.line.key(line_id))?.month else panic("free_parts has found it")
+  line = state.entries.get(Kind.line.key(line_id)) else panic("free_parts has found it")
   for part in parts {
     _ = state.entries.update(part.key(), entry => { entry.match_id = id })
   }
 
-  made = Match { parts, month, by: tx.user_id, at: tx.now }
+  made = Match { parts, month: booking_month(state, line.month), by: tx.user_id, at: tx.now }
   state.matches.insert(id, made)
   made
 }
 
 pub fn undo_match(edit state: State, id: Str) {
   undone = error.found(state.matches.get(id))
+  if not state.is_open(undone.month) {
+    fail error.conflict("Its month is locked, so it takes a reversal.", code: "locked")
+  }
+
   release(edit state, id, undone.parts)
   state.matches.remove(id)
 }
@@ -79,4 +92,33 @@ fn release(edit state: State, match_id: Str, parts: [Part]) {
       entry.match_id = none
     })
   }
+}
+
+// The books begin with the month of the earliest statement line, and go on with no gaps. So a
+// mistyped month is refused, which matters since a lock can't be undone.
+pub fn next_to_lock(state: State) -> YearMonth? {
+  if state.locks.size() > 0 { return state.open_from }
+  state.entries.all_by(it => it.line_month).limit(1).values().first()?.month
+}
+
+pub fn lock_month(edit state: State, tx: Tx, month: YearMonth) -> Lock {
+  if tx.role < access.owner_role { fail error.forbidden() }
+  if not state.is_open(month) {
+    fail error.conflict("That month is already locked.", code: "locked")
+  }
+
+  if not has_ended(month, tx.now) {
+    fail error.conflict("That month hasn't ended.", code: "not_ended")
+  }
+
+  next = next_to_lock(state)
+    else fail error.conflict("There are no statement lines yet.", code: "no_lines")
+  if month != next {
+    fail error.conflict("That month isn't the next to lock. See GET /months.", code: "out_of_order")
+  }
+
+  lock = Lock { by: tx.user_id, at: tx.now, report: reports.of_open_month(state, month) }
+  state.locks.insert(month, lock)
+  state.open_from = month.plus_months(1) else panic("a month that has ended has a next one")
+  lock
 }

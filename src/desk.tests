@@ -49,3 +49,7 @@ pub fn report(month: Str) -> Reply {
   expect reply.status() == 200
   reply
 }
+
+pub fn try_lock(month: Str) -> Reply { person("olga").post("/months/{month}/lock", "") }
+
+pub fn lock(month: Str) { expect try_lock(month).status() == 201 }

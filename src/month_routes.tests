@@ -1,5 +1,9 @@
-import server/scenarios
-import ./desk { add_match, january_match, person, record, record_january, report, with_server }
+import tasks
+import server/scenarios { day, move_clock, power_loss, start }
+import ./desk {
+  add_match, is_refused, january_match, lock, person, record, record_january, report, try_lock,
+  with_server,
+}
 
 with scenarios
 
@@ -33,5 +37,82 @@ test "an invoice that's paid in February was unmatched at the end of January" {
     expect report("2027-02").json_at("totals.unmatched_invoices") == "30.00"
     free = person("bo").get("/invoices?unmatched=true")
     expect free.int_at("items.size") == 1 and free.text_at("items.0.id") == "I2"
+  })
+}
+
+test "only an owner locks a month" {
+  with_server(() => {
+    record_january()
+    expect person("ann").post("/months/2027-01/lock", "").status() == 403
+    expect person("ann").get("/months").body == `{"locked":[],"next_to_lock":"2027-01"}`
+    lock("2027-01")
+    months = person("ann").get("/months")
+    expect months.text_at("locked.0.by") == "olga" and months.text_at("next_to_lock") == "2027-02"
+  })
+}
+
+test "months lock in order from the first statement line, once they've ended" {
+  with_server(() => {
+    record("/invoices", "I0", "2025-06-01", "1")
+    expect is_refused(try_lock("2027-01"), 409, "no_lines")
+    record("/lines", "L0", "2027-02-01", "1")
+    record_january()
+    for month in ["0027-01", "2026-12", "2027-02"] {
+      expect is_refused(try_lock(month), 409, "out_of_order")
+    }
+
+    for month in ["2027-01", "2027-02"] { lock(month) }
+    expect is_refused(try_lock("2027-01"), 409, "locked")
+    expect person("olga").get("/months/2026-12/report").status() == 404
+    expect is_refused(try_lock("9999-12"), 409, "not_ended")
+    move_clock(day * 30 + 14h)  // 23:00 on 31 March
+    expect is_refused(try_lock("2027-03"), 409, "not_ended")
+    move_clock(1h)
+    lock("2027-03")
+  })
+}
+
+test "a locked month's report reads as it did when it was reviewed, whatever follows" {
+  with_server(() => {
+    record_january()
+    record("/lines", "L2", "2027-01-20", "40")
+    id = add_match(january_match)
+    reviewed = report("2027-01").body
+    lock("2027-01")
+
+    expect is_refused(person("olga").delete("/matches/{id}"), 409, "locked")
+    expect is_refused(person("olga").delete("/lines/L2"), 409, "locked")
+
+    // An invoice that turns up late is booked in February, and so is its match.
+    record("/invoices", "I4", "2027-01-02", "40")
+    expect person("bo").get("/invoices/I4").text_at("month") == "2027-02"
+    late = add_match(`{"line":"L2","invoices":["I4"]}`)
+    expect report("2027-02").text_at("matches.0.id") == late
+
+    power_loss()
+    start([])
+    expect report("2027-01").body == reviewed
+  })
+}
+
+test "If-Match refuses a lock if the report has changed since it was reviewed" {
+  with_server(() => {
+    record_january()
+    stale = person("olga").with_header("if-match", report("2027-01").header("etag"))
+    _ = add_match(january_match)
+    expect is_refused(stale.post("/months/2027-01/lock", ""), 412, "report_changed")
+    fresh = person("olga").with_header("if-match", report("2027-01").header("etag"))
+    expect fresh.post("/months/2027-01/lock", "").status() == 201
+  })
+}
+
+test "a match that races with a lock is in exactly one month's report" {
+  with_server(() => {
+    record_january()
+    (id, _) =
+      simulate(only: [], () => tasks.all(() => add_match(january_match), () => lock("2027-01")))
+    month = person("bo").get("/matches/{id}").text_at("month")
+    expect report(month).contains(id)
+    expect report("2027-01").contains(id) != report("2027-02").contains(id)
   })
 }

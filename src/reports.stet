@@ -57,7 +57,16 @@ fn unmatched_at_end(state: State, kind: Kind, month: YearMonth) -> List<Listed> 
   }))
 }
 
-pub fn text(state: State, month: YearMonth) -> Text {
+// Returns none for a month from before the books began.
+pub fn text(state: State, month: YearMonth) -> Text? {
+  if state.locks.get(month) is some(lock) { return lock.report }
+  if state.is_open(month) { of_open_month(state, month) } else { none }
+}
+
+// This is only right for an open month, since a locked month's matches may have been reversed.
+pub fn of_open_month(state: State, month: YearMonth) -> Text {
+  require state.is_open(month)
+
   lines = by_date(
     state.entries
       .all_with_key(it => it.line_month, month)

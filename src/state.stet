@@ -2,6 +2,7 @@
 import time { YearMonth }
 import server/saved_state { Tx }
 import server/store
+import ./access
 import ./entry { Entry, EntryKey, Kind }
 import ./matching { Match, Part }
 
@@ -23,16 +24,27 @@ pub MatchIndexes is store.Indexes<Text, Match> {
   fn add_keys(edit self, _id: Text, made: Match) { @month.add(made.month) }
 }
 
+// `report` is the JSON as it read at the lock, so that not even a later release can change it.
+pub data Lock { by: Text, at: Moment, report: Text }
+
 pub type State {
   pub entries: store.Table<EntryKey, Entry, store.InMemory, EntryIndexes> = store.Table(),
   pub matches: store.Table<Text, Match, store.InMemory, MatchIndexes> = store.Table(),
+  pub locks: store.Table<YearMonth, Lock> = store.Table(),
+
+  // Months lock in order, so this one and all later ones are open, and no others.
+  pub open_from: YearMonth = YearMonth { year: 0, month: 1 },
 }
 
 pub State is store.Tables
 
 pub const database = saved_state.Database<State>.new()
 
+pub fn State.is_open(self, month: YearMonth) -> Bool { month >= @open_from }
+
 pub fn State.is_live(self, match_id: Str) -> Bool { @matches.has(match_id) }
+
+pub fn has_ended(month: YearMonth, now: Moment) -> Bool { month < time.date(now).year_month() }
 
 // Whether the part's entry has that amount, and names that match as its own.
 fn State.holds(self, match_id: Str, part: Part) -> Bool {
@@ -43,7 +55,8 @@ fn State.holds(self, match_id: Str, part: Part) -> Bool {
 
 pub State is saved_state.Stored {
   fn rules(before: State, after: State, edit tx: Tx) {
-    State { entries, matches } = after  // A new table won't compile until it's listed here.
+    // A new table won't compile until it's listed here.
+    State { entries, matches, locks, open_from } = after
 
     keeps_details = entries.all_changes(before.entries, (_, was, now) => {
       was is none or now is none or was?.details == now?.details
@@ -69,5 +82,31 @@ pub State is saved_state.Stored {
     })
 
     tx.guard_rule("nothing is taken from a live match", keeps_parts)
+
+    keeps_locks = locks.all_old_rows(before.locks, _ => false) and open_from >= before.open_from
+    tx.guard_rule("a lock and its report are forever", keeps_locks)
+
+    // An entry in a locked month may still join or leave a match, which is booked later.
+    keeps_entries = entries.all_changes(before.entries, (_, was, now) => match (was, now) {
+      (some(old_entry), some(entry)) => old_entry.month == entry.month
+      (some(entry), none) | (none, some(entry)) => after.is_open(entry.month)
+      (none, none) => true
+    })
+
+    tx.guard_rule("no entry is added to a locked month, or taken from it", keeps_entries)
+
+    keeps_matches = matches.all_old_rows(before.matches, made => after.is_open(made.month))
+      and matches.all_new_values(before.matches, made => made.month, month => after.is_open(month))
+    tx.guard_rule("a locked month's matches never change", keeps_matches)
+
+    by_owner = tx.role >= access.owner_role
+      or (open_from == before.open_from and locks.all_changes(before.locks, (_, _, _) => false))
+    tx.guard_rule("only an owner locks a month", by_owner)
+
+    ended = locks.all_changes(before.locks, (month, _, _) => {
+      has_ended(month, tx.now) and not after.is_open(month)
+    })
+
+    tx.guard_rule("a lock closes a month that has ended", ended)
   }
 }
