@@ -4,8 +4,8 @@ import error
 import time { YearMonth }
 import server/saved_state { Tx }
 import ./access
-import ./entry { Details, Entry, EntryKey, Kind }
-import ./matching { Match, Part }
+import ./entry { Description, Details, Entry, EntryKey, Kind }
+import ./matching { Match, Part, Reversal }
 import ./reports
 import ./state { has_ended, Lock, State }
 
@@ -83,6 +83,24 @@ pub fn undo_match(edit state: State, id: Str) {
 
   release(edit state, id, undone.parts)
   state.matches.remove(id)
+}
+
+// The reversal is booked in the earliest open month. Every later match is booked there or after it,
+// so no report can show an item in its old match and a new one at once.
+pub fn reverse_match(edit state: State, tx: Tx, id: Str, reason: Description) -> Reversal {
+  original = error.found(state.matches.get(id))
+  if state.is_open(original.month) {
+    fail error.conflict("Its month is still open, so delete it instead.", code: "not_locked")
+  }
+
+  if state.reversals.has(id) {
+    fail error.conflict("It's already reversed.", code: "reversed")
+  }
+
+  release(edit state, id, original.parts)
+  reversal = Reversal { month: state.open_from, reason, by: tx.user_id, at: tx.now }
+  state.reversals.insert(id, reversal)
+  reversal
 }
 
 fn release(edit state: State, match_id: Str, parts: [Part]) {

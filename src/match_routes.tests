@@ -1,6 +1,8 @@
 import tasks
 import server/scenarios
-import ./desk { add_match, is_refused, january_match, person, record, record_january, with_server }
+import ./desk {
+  add_match, is_refused, january_match, lock, person, record, record_january, report, with_server,
+}
 
 with scenarios
 
@@ -66,5 +68,61 @@ test "when two bookkeepers claim an invoice at once, one gets it" {
       holder = if reply.status() == 201 { reply.json_at("id") } else { "null" }
       expect person("olga").get("/lines/L{i}").json_at("match_id") == holder
     }
+  })
+}
+
+fn try_reversal(id: Str) -> scenarios.Reply {
+  person("bo").post("/matches/{id}/reversal", `{"reason":"wrong customer"}`)
+}
+
+test "a reversal cancels a locked match in the next open month, and frees its items" {
+  with_server(() => {
+    record_january()
+    id = add_match(january_match)
+    expect is_refused(try_reversal(id), 409, "not_locked")
+    lock("2027-01")
+    january = report("2027-01").body
+
+    reversal = try_reversal(id)
+    expect reversal.status() == 201 and reversal.text_at("month") == "2027-02"
+    expect person("ann").get("/matches/{id}/reversal").body == reversal.body
+    expect person("ann").get("/matches/{id}").text_at("reversed_in") == "2027-02"
+    february = report("2027-02")
+    expect february.text_at("reversals.0.reverses.id") == id
+    expect february.json_at("totals.reversed") == "291.30"
+    expect february.json_at("totals.unmatched_invoices") == "300.00"
+
+    // A second reversal mustn't take the items from their new match.
+    again = add_match(january_match)
+    expect is_refused(try_reversal(id), 409, "reversed")
+    expect person("ann").get("/invoices/I1").text_at("match_id") == again
+    expect person("ann").get("/matches/{again}").text_at("month") == "2027-02"
+    expect report("2027-02").json_at("totals.unmatched_invoices") == "0.00"
+    expect report("2027-01").body == january
+  })
+}
+
+test "a reversed match keeps its amounts when a freed invoice is replaced" {
+  with_server(() => {
+    record("/lines", "L1", "2027-01-15", "100")
+    record("/invoices", "I1", "2027-02-02", "100")
+    id = add_match(`{"line":"L1","invoices":["I1"]}`)
+    lock("2027-01")
+    expect is_refused(person("bo").delete("/invoices/I1"), 409, "matched")
+    expect try_reversal(id).status() == 201
+    expect person("bo").delete("/invoices/I1").status() == 204
+    record("/invoices", "I1", "2027-02-02", "90")
+    expect person("bo").get("/matches/{id}").json_at("invoices.0.amount") == "100.00"
+  })
+}
+
+test "when two bookkeepers reverse a match at once, it's reversed once" {
+  with_server(() => {
+    record_january()
+    id = add_match(january_match)
+    lock("2027-01")
+    statuses = simulate(only: [], () => tasks.map_index(2, _ => try_reversal(id).status()))
+    expect statuses.sorted() == [201, 409]
+    expect report("2027-02").int_at("reversals.size") == 1
   })
 }

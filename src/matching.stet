@@ -1,6 +1,6 @@
 // A match: one statement line, and the invoices and fees that explain it.
 import time { YearMonth }
-import ./entry { Amount, EntryKey, Kind, Money }
+import ./entry { Amount, Description, EntryKey, Kind, Money }
 
 // A part keeps its entry's amount, so that a reversed match still reads right if that entry is
 // deleted.
@@ -9,6 +9,9 @@ pub data Part { kind: Kind, id: Text, amount: Amount }
 pub fn Part.key(self) -> EntryKey { @kind.key(@id) }
 
 pub data Match { parts: List<Part>, month: YearMonth, by: Text, at: Moment }
+
+// Cancels a locked match, which itself stays as it was.
+pub data Reversal { month: YearMonth, reason: Description, by: Text, at: Moment }
 
 pub fn total(parts: [Part], kind: Kind) -> Money {
   parts.sum(part => if part.kind == kind { Money(part.amount) } else { Money(0) })

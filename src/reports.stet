@@ -3,18 +3,19 @@ import json { Json }
 import time { YearMonth }
 import ./entry { Details, Entry, EntryKey, Kind, Money }
 import ./state { State }
-import ./views { MatchView }
+import ./views { MatchView, ReversalView }
 
 // This leaves out the entry's match, which may belong to another month.
 data Listed { id: Text, date: time.Date, month: YearMonth, amount: Money, description: Text }
 
 data Unmatched { lines: List<Listed>, invoices: List<Listed>, fees: List<Listed> }
 
-// `lines` and `matched` are statement amounts booked in this month. The unmatched totals include
-// what's carried forward from earlier months.
+// `lines`, `matched` and `reversed` are statement amounts booked in this month. The unmatched
+// totals include what's carried forward from earlier months.
 data Totals {
   lines: Money,
   matched: Money,
+  reversed: Money,
   unmatched_lines: Money,
   unmatched_invoices: Money,
   unmatched_fees: Money,
@@ -26,6 +27,7 @@ data Report {
   unmatched: Unmatched,
   lines: List<Listed>,
   matches: List<MatchView>,
+  reversals: List<ReversalView>,
 }
 
 Report is Json { writes_null = true }
@@ -74,7 +76,10 @@ pub fn of_open_month(state: State, month: YearMonth) -> Text {
   )
   matches = state.matches
     .all_with_key(it => it.month, month)
-    .map(row => views.of_match(row.key(), row.value()))
+    .map(row => views.of_match(state, row.key(), row.value()))
+  reversals = state.reversals
+    .all_with_key(it => it.month, month)
+    .map(row => views.of_reversal(state, row.key(), row.value()))
   unmatched = Unmatched {
     lines: unmatched_at_end(state, :line, month),
     invoices: unmatched_at_end(state, :invoice, month),
@@ -84,10 +89,11 @@ pub fn of_open_month(state: State, month: YearMonth) -> Text {
   totals = Totals {
     lines: total(lines),
     matched: matches.sum(made => made.line.amount),
+    reversed: reversals.sum(reversal => reversal.reverses.line.amount),
     unmatched_lines: total(unmatched.lines),
     unmatched_invoices: total(unmatched.invoices),
     unmatched_fees: total(unmatched.fees),
   }
 
-  json.encode(Report { month, totals, unmatched, lines, matches })
+  json.encode(Report { month, totals, unmatched, lines, matches, reversals })
 }

@@ -4,7 +4,7 @@ import server/saved_state { Tx }
 import server/store
 import ./access
 import ./entry { Entry, EntryKey, Kind }
-import ./matching { Match, Part }
+import ./matching { Match, Part, Reversal }
 
 pub data EntryIndexes {
   unmatched: store.Index<Text>,  // by the name of their kind
@@ -24,12 +24,21 @@ pub MatchIndexes is store.Indexes<Text, Match> {
   fn add_keys(edit self, _id: Text, made: Match) { @month.add(made.month) }
 }
 
+pub data ReversalIndexes { month: store.Index<YearMonth> }
+
+pub ReversalIndexes is store.Indexes<Text, Reversal> {
+  fn add_keys(edit self, _match_id: Text, reversal: Reversal) { @month.add(reversal.month) }
+}
+
 // `report` is the JSON as it read at the lock, so that not even a later release can change it.
 pub data Lock { by: Text, at: Moment, report: Text }
 
 pub type State {
   pub entries: store.Table<EntryKey, Entry, store.InMemory, EntryIndexes> = store.Table(),
   pub matches: store.Table<Text, Match, store.InMemory, MatchIndexes> = store.Table(),
+
+  // A reversal's key is the id of the match that it cancels.
+  pub reversals: store.Table<Text, Reversal, store.InMemory, ReversalIndexes> = store.Table(),
   pub locks: store.Table<YearMonth, Lock> = store.Table(),
 
   // Months lock in order, so this one and all later ones are open, and no others.
@@ -42,7 +51,9 @@ pub const database = saved_state.Database<State>.new()
 
 pub fn State.is_open(self, month: YearMonth) -> Bool { month >= @open_from }
 
-pub fn State.is_live(self, match_id: Str) -> Bool { @matches.has(match_id) }
+pub fn State.is_live(self, match_id: Str) -> Bool {
+  @matches.has(match_id) and not @reversals.has(match_id)
+}
 
 pub fn has_ended(month: YearMonth, now: Moment) -> Bool { month < time.date(now).year_month() }
 
@@ -53,10 +64,14 @@ fn State.holds(self, match_id: Str, part: Part) -> Bool {
     and entry.details.amount == part.amount
 }
 
+fn State.has_freed(self, match_id: Str, ended: Match) -> Bool {
+  ended.parts.all(part => @entries.get(part.key())?.match_id != match_id)
+}
+
 pub State is saved_state.Stored {
   fn rules(before: State, after: State, edit tx: Tx) {
     // A new table won't compile until it's listed here.
-    State { entries, matches, locks, open_from } = after
+    State { entries, matches, reversals, locks, open_from } = after
 
     keeps_details = entries.all_changes(before.entries, (_, was, now) => {
       was is none or now is none or was?.details == now?.details
@@ -98,6 +113,28 @@ pub State is saved_state.Stored {
     keeps_matches = matches.all_old_rows(before.matches, made => after.is_open(made.month))
       and matches.all_new_values(before.matches, made => made.month, month => after.is_open(month))
     tx.guard_rule("a locked month's matches never change", keeps_matches)
+
+    reverses_later = reversals.all_changes(before.reversals, (id, was, now) => {
+      was is none
+        and now is some(reversal)
+        and after.is_open(reversal.month)
+        and matches.get(id) is some(original)
+        and not after.is_open(original.month)
+    })
+
+    tx.guard_rule(
+      "a reversal is final, and cancels a locked match in an open month",
+      reverses_later,
+    )
+
+    frees_parts = reversals.all_changes(before.reversals, (id, _, _) => {
+      matches.get(id) is some(original) and after.has_freed(id, original)
+    })
+      and matches.all_changes(before.matches, (id, was, _) => {
+        was is not some(undone) or after.has_freed(id, undone)
+      })
+
+    tx.guard_rule("a match that's reversed or undone frees its parts", frees_parts)
 
     by_owner = tx.role >= access.owner_role
       or (open_from == before.open_from and locks.all_changes(before.locks, (_, _, _) => false))

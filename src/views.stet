@@ -1,9 +1,10 @@
-// How entries and matches look to clients. These are apart from the stored types, so that a new
+// How the books' rows look to clients. These are apart from the stored types, so that a new
 // stored field isn't sent by accident.
 import json { Json }
 import time
 import ./entry { Entry, Kind, Money }
-import ./matching { Match }
+import ./matching { Match, Reversal }
+import ./state { State }
 
 pub data EntryView {
   id: Text,
@@ -38,18 +39,37 @@ pub data MatchView {
   fees: List<PartView>,
   by: Text,
   at: Moment,
+  reversed_in: time.YearMonth?,
 }
 
 pub MatchView is Json
 
-pub fn of_match(id: Str, made: Match) -> MatchView {
+pub fn of_match(state: State, id: Str, made: Match) -> MatchView {
   [line] = parts_of(made, :line) else panic("a saved match has one line")
   (invoices, fees) = (parts_of(made, :invoice), parts_of(made, :fee))
-  MatchView { id, month: made.month, line, invoices, fees, by: made.by, at: made.at }
+  reversed_in = state.reversals.get(id)?.month
+  MatchView { id, month: made.month, line, invoices, fees, by: made.by, at: made.at, reversed_in }
 }
 
 fn parts_of(made: Match, kind: Kind) -> List<PartView> {
   made.parts
     .filter(part => part.kind == kind)
     .map(part => PartView { id: part.id, amount: part.amount })
+}
+
+pub data ReversalView {
+  month: time.YearMonth,
+  reason: Text,
+  by: Text,
+  at: Moment,
+  reverses: MatchView,
+}
+
+pub ReversalView is Json
+
+pub fn of_reversal(state: State, match_id: Str, reversal: Reversal) -> ReversalView {
+  original =
+    state.matches.get(match_id) else panic("a reversed match is locked, so it's still there")
+  Reversal { month, reason, by, at } = reversal
+  ReversalView { month, reason, by, at, reverses: of_match(state, match_id, original) }
 }
