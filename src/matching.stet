@@ -22,6 +22,17 @@ pub fn net(parts: [Part]) -> Money { total(parts, :invoice) - total(parts, :fee)
 
 pub fn is_balanced(parts: [Part]) -> Bool { net(parts) == total(parts, :line) }
 
+// Whether there's one line, and no entry is counted twice.
+pub fn is_well_formed(parts: [Part]) -> Bool {
+  var seen = Set<EntryKey>()
+  for part in parts {
+    if seen.has(part.key()) { return false }
+    seen.add(part.key())
+  }
+
+  parts.count(part => part.kind is :line) == 1
+}
+
 test "fees count against invoices, to the cent" {
   line = Part { kind: :line, id: "L", amount: 0.2 }
   invoice = Part { kind: :invoice, id: "I", amount: 0.3 }

@@ -85,6 +85,12 @@ pub State is saved_state.Stored {
 
     tx.guard_rule("a match nets to its line", balances)
 
+    well_formed = matches.all_changes(before.matches, (_, _, now) => {
+      now is not some(made) or matching.is_well_formed(made.parts)
+    })
+
+    tx.guard_rule("a match has one line, and counts nothing twice", well_formed)
+
     // An entry names one match at most, so these two rules keep it out of a second live one.
     takes_parts = matches.all_changes(before.matches, (id, _, now) => {
       now is not some(made) or made.parts.all(part => after.holds(id, part))

@@ -1,0 +1,130 @@
+// These tests break each rule in `State.rules` on purpose. The routes never do, so nothing else
+// would notice if a rule were weakened or removed.
+import ./books { Pick }
+import ./entry { Amount, Details }
+
+const january = YearMonth { year: 2027, month: 1 }
+const february = YearMonth { year: 2027, month: 2 }
+const march = YearMonth { year: 2027, month: 3 }
+
+fn tx_with(role: Int) -> Tx {
+  saved_state.fake_tx("someone", march.first_day().start_of_day(), role)
+}
+
+fn details(month: YearMonth, amount: Amount) -> Details {
+  Details { date: month.first_day(), amount, description: "" }
+}
+
+// January is locked, with the match "jan". February is open, with the match "feb", and a line and
+// an invoice that are free. A match's line and invoice have its id, and every amount is 10.
+fn sample() -> State {
+  var state = State {}
+  for (id, month) in [("jan", january), ("feb", february), ("free", february)] {
+    for kind in [Kind.line, Kind.invoice] {
+      _ = books.add_entry(edit state, kind.key(id), details(month, 10))
+    }
+  }
+
+  _ = books.add_entry(edit state, Kind.fee.key("jan"), details(january, 10))
+  for id in ["jan", "feb"] {
+    _ = books.add_match(edit state, tx_with(0), id, id, [Pick { kind: :invoice, id, field: "" }])
+  }
+
+  _ = books.lock_month(edit state, tx_with(access.owner_role), january)
+  state
+}
+
+// Returns the name of the first rule that the edit breaks, or "" if it breaks none.
+fn broken_by(make_edit: fn(edit State), role: Int = access.owner_role) -> Text {
+  before = sample()
+  var after = copy before, tx = tx_with(role)
+  make_edit(edit after)
+  saved_state.run_rules(before, after, edit tx)
+  if tx.broken_rule is some(rule) { "{rule.text()}" } else { "" }
+}
+
+fn State.set_holder(edit self, kind: Kind, id: Str, holder: Text?) {
+  expect @entries.update(kind.key(id), entry => { entry.match_id = holder })
+}
+
+// Saves a match of the free line to these invoices, with no checks.
+fn State.force_match(edit self, invoices: [Str], amount: Amount = 10, month: YearMonth = february) {
+  var parts: List<Part> = [Part { kind: :line, id: "free", amount }]
+  for id in invoices { parts.push(Part { kind: :invoice, id, amount: 10 }) }
+  for part in parts { @set_holder(part.kind, part.id, "new") }
+  @matches.insert("new", Match { parts, month, by: "", at: Moment.epoch() })
+}
+
+fn State.force_reversal(edit self, id: Str, month: YearMonth) {
+  for kind in [Kind.line, Kind.invoice] { @set_holder(kind, id, none) }
+  @reversals.insert(id, Reversal { month, reason: "", by: "", at: Moment.epoch() })
+}
+
+fn State.force_lock(edit self, month: YearMonth) {
+  @locks.put(month, Lock { by: "", at: Moment.epoch(), report: "" })
+  @open_from = month.plus_months(1) else panic("it's 2027")
+}
+
+test "a match has to net to its line, at its entries' own amounts" {
+  expect broken_by(state => state.force_match(["free"])) == ""
+  expect broken_by(state => state.force_match([])).contains("nets to its line")
+  expect broken_by(state => state.force_match(["free", "free"], amount: 20))
+    .contains("nothing twice")
+  expect broken_by(state => state.force_match([], amount: 0)).contains("holds each of its parts")
+  expect broken_by(state => {
+    _ = state.entries.update(Kind.invoice.key("feb"), entry => { entry.details.amount = 11 })
+  }).contains("never overwritten")
+}
+
+test "nothing is in two live matches" {
+  expect broken_by(state => state.force_match(["feb"])).contains("taken from a live match")
+  expect broken_by(state => state.entries.remove(Kind.invoice.key("feb")))
+    .contains("taken from a live match")
+  expect broken_by(state => {
+    state.force_match(["feb"])
+    state.set_holder(:invoice, "feb", "feb")
+  }).contains("holds each of its parts")
+}
+
+test "a locked month doesn't change" {
+  expect broken_by(state => state.force_lock(january)).contains("forever")
+  expect broken_by(state => state.locks.remove(january)).contains("forever")
+  expect broken_by(state => { state.open_from = january }).contains("forever")
+  expect broken_by(state => state.entries.remove(Kind.fee.key("jan"))).contains("no entry")
+  late = Entry { details: details(january, 1), month: january }
+  expect broken_by(state => state.entries.insert(Kind.fee.key("late"), late)).contains("no entry")
+  expect broken_by(state => {
+    _ = state.entries.update(Kind.fee.key("jan"), entry => { entry.month = february })
+  }).contains("no entry")
+
+  expect broken_by(state => state.force_match(["free"], month: january)).contains("never change")
+  expect broken_by(state => state.matches.remove("jan")).contains("never change")
+}
+
+test "a reversal is of a locked match, in an open month, and frees its parts" {
+  expect broken_by(state => state.force_reversal("jan", february)) == ""
+  expect broken_by(state => state.force_reversal("jan", january)).contains("a reversal is final")
+  expect broken_by(state => state.force_reversal("feb", march)).contains("a reversal is final")
+  expect broken_by(state => state.matches.remove("feb")).contains("frees its parts")
+  expect broken_by(state => {
+    state.force_reversal("jan", february)
+    state.set_holder(:invoice, "jan", "jan")
+  }).contains("frees its parts")
+}
+
+test "a reversal can't be removed" {
+  var before = sample(), tx = tx_with(access.owner_role)
+  before.force_reversal("jan", february)
+  var after = copy before
+  after.reversals.remove("jan")
+  saved_state.run_rules(before, after, edit tx)
+  expect tx.broken_rule is not none
+}
+
+test "only an owner locks, and only a month that has ended" {
+  expect broken_by(state => state.force_lock(february)) == ""
+  expect broken_by(state => state.force_lock(february), access.bookkeeper_role).contains("an owner")
+  expect broken_by(state => { state.open_from = march }, access.bookkeeper_role)
+    .contains("an owner")
+  expect broken_by(state => state.force_lock(march)).contains("has ended")
+}
