@@ -36,10 +36,28 @@ pub data Pick { kind: Kind, id: Text, field: Text }
 
 fn Pick.refuse(self, take why: error.Error) -> error.Error { error.with_field(why, @field) }
 
+// Each part is its pick's entry, at that entry's amount, and is in no live match.
+spec fn are_parts_for(state: State, parts: [Part], picks: [Pick]) -> Bool {
+  parts.size == picks.size and every i in 0..parts.size {
+    parts[i].kind == picks[i].kind
+      and parts[i].id == picks[i].id
+      and state.entries.row(parts[i].key()) is some(entry)
+      and entry.details.amount == parts[i].amount
+      and entry.match_id is none
+  }
+}
+
 // Looks up the picks, and fails unless they all exist, differ and are free.
 fn free_parts(state: State, picks: [Pick]) -> List<Part> {
+  claim if succeeds {
+    are_parts_for(state, result, picks) and matching.has_no_repeats(result)
+  }
+
   var parts = List<Part>(), seen = Set<EntryKey>()
-  for pick in picks {
+  for at, pick in picks {
+    invariant are_parts_for(state, parts, picks[..at]) and matching.has_no_repeats(parts)
+    invariant every part in parts { seen.has(part.key()) }
+
     key = pick.kind.key(pick.id)
     if seen.has(key) {
       fail pick.refuse(error.new(422, "is listed twice", code: "listed_twice"))
@@ -59,6 +77,8 @@ fn free_parts(state: State, picks: [Pick]) -> List<Part> {
 }
 
 pub fn add_match(edit state: State, tx: Tx, id: Str, line_id: Str, items: [Pick]) -> Match {
+  require items.all(item => item.kind is not :line)
+
   parts = free_parts(state, [Pick { kind: :line, id: line_id, field: "line" }] + items)
   if not matching.is_balanced(parts) {
     (net, due) = (matching.net(parts), matching.total(parts, :line))
@@ -66,7 +86,13 @@ pub fn add_match(edit state: State, tx: Tx, id: Str, line_id: Str, items: [Pick]
   }
 
   line = state.entries.get(Kind.line.key(line_id)) else panic("free_parts has found it")
-  for part in parts {
+  for at, part in parts {
+    invariant every each_part in parts {
+      state.entries.row(each_part.key())?.details.amount == each_part.amount
+    }
+
+    invariant every i in 0..at { state.entries.row(parts[i].key())?.match_id == id }
+
     _ = state.entries.update(part.key(), entry => { entry.match_id = id })
   }
 
@@ -88,6 +114,12 @@ pub fn undo_match(edit state: State, id: Str) {
 // The reversal is booked in the earliest open month. Every later match is booked there or after it,
 // so no report can show an item in its old match and a new one at once.
 pub fn reverse_match(edit state: State, tx: Tx, id: Str, reason: Description) -> Reversal {
+  claim if succeeds {
+    state.matches.row(id) is some(reversed)
+      and reversed.month < result.month
+      and every part in reversed.parts { state.entries.row(part.key())?.match_id is none }
+  }
+
   original = error.found(state.matches.get(id))
   if state.is_open(original.month) {
     fail error.conflict("Its month is still open, so delete it instead.", code: "not_locked")
@@ -120,6 +152,10 @@ pub fn next_to_lock(state: State) -> YearMonth? {
 }
 
 pub fn lock_month(edit state: State, tx: Tx, month: YearMonth) -> Lock {
+  claim if succeeds {
+    state.locks.row(month) == result and not state.is_open(month)
+  }
+
   if tx.role < access.owner_role { fail error.forbidden() }
   if not state.is_open(month) {
     fail error.conflict("That month is already locked.", code: "locked")

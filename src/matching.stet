@@ -20,12 +20,33 @@ pub fn total(parts: [Part], kind: Kind) -> Money {
 // What the invoices come to, less the fees.
 pub fn net(parts: [Part]) -> Money { total(parts, :invoice) - total(parts, :fee) }
 
-pub fn is_balanced(parts: [Part]) -> Bool { net(parts) == total(parts, :line) }
+spec fn cents(parts: [Part], kind: Kind) -> Int {
+  parts.filter(part => part.kind == kind).sum(part => part.amount.units)
+}
+
+pub fn is_balanced(parts: [Part]) -> Bool {
+  claim result == (cents(parts, :invoice) == cents(parts, :line) + cents(parts, :fee))
+
+  net(parts) == total(parts, :line)
+}
+
+pub spec fn has_no_repeats(parts: [Part]) -> Bool {
+  every i in 0..parts.size {
+    every j in 0..i { parts[i].key() != parts[j].key() }
+  }
+}
 
 // Whether there's one line, and no entry is counted twice.
 pub fn is_well_formed(parts: [Part]) -> Bool {
+  claim result == (has_no_repeats(parts) and parts.count(part => part.kind is :line) == 1)
+
   var seen = Set<EntryKey>()
-  for part in parts {
+  for at, part in parts {
+    invariant has_no_repeats(parts[..at])
+    invariant every key: EntryKey {
+      seen.has(key) == any i in 0..at { parts[i].key() == key }
+    }
+
     if seen.has(part.key()) { return false }
     seen.add(part.key())
   }

@@ -61,6 +61,8 @@ fn unmatched_at_end(state: State, kind: Kind, month: YearMonth) -> List<Listed> 
 
 // Returns none for a month from before the books began.
 pub fn text(state: State, month: YearMonth) -> Text? {
+  claim if state.locks.row(month) is some(lock) { result == lock.report }
+
   if state.locks.get(month) is some(lock) { return lock.report }
   if state.is_open(month) { of_open_month(state, month) } else { none }
 }

@@ -68,57 +68,93 @@ fn State.has_freed(self, match_id: Str, ended: Match) -> Bool {
   ended.parts.all(part => @entries.get(part.key())?.match_id != match_id)
 }
 
+// Every live match holds each of its parts. `rules` proves that each change keeps this true.
+pub spec fn State.is_valid(self) -> Bool {
+  every id: Text {
+    if @matches.row(id) is some(made) and @reversals.row(id) is none {
+      every part in made.parts {
+        @entries.row(part.key()) is some(entry)
+          and entry.match_id == id
+          and entry.details.amount == part.amount
+      }
+    }
+  }
+}
+
+pub proof fn new_state_is_valid() { claim State {}.is_valid() }
+
+// The harm that must never happen: one entry explains money in two live matches.
+pub proof fn live_matches_share_nothing(state: State, a: Text, b: Text) {
+  require state.is_valid(), a != b
+  require state.reversals.row(a) is none, state.reversals.row(b) is none
+
+  claim if state.matches.row(a) is some(first) and state.matches.row(b) is some(second) {
+    every x in first.parts {
+      every y in second.parts { x.kind != y.kind or x.id != y.id }
+    }
+  }
+}
+
 pub State is saved_state.Stored {
   fn rules(before: State, after: State, edit tx: Tx) {
     // A new table won't compile until it's listed here.
     State { entries, matches, reversals, locks, open_from } = after
 
-    keeps_details = entries.all_changes(before.entries, (_, was, now) => {
+    details_fixed = entries.all_changes(before.entries, (_, was, now) => {
       was is none or now is none or was?.details == now?.details
     })
 
-    tx.guard_rule("an entry's details are never overwritten", keeps_details)
+    kept_details_fixed = tx.keeps_rule("an entry's details are never overwritten", details_fixed)
+    proved require kept_details_fixed
 
     balances = matches.all_changes(before.matches, (_, _, now) => {
       now is not some(made) or matching.is_balanced(made.parts)
     })
 
-    tx.guard_rule("a match nets to its line", balances)
+    kept_balances = tx.keeps_rule("a match nets to its line", balances)
+    proved require kept_balances
 
     well_formed = matches.all_changes(before.matches, (_, _, now) => {
       now is not some(made) or matching.is_well_formed(made.parts)
     })
 
-    tx.guard_rule("a match has one line, and counts nothing twice", well_formed)
+    kept_well_formed = tx.keeps_rule("a match has one line, and counts nothing twice", well_formed)
+    proved require kept_well_formed
 
     // An entry names one match at most, so these two rules keep it out of a second live one.
     takes_parts = matches.all_changes(before.matches, (id, _, now) => {
       now is not some(made) or made.parts.all(part => after.holds(id, part))
     })
 
-    tx.guard_rule("a new match holds each of its parts", takes_parts)
+    kept_takes_parts = tx.keeps_rule("a new match holds each of its parts", takes_parts)
+    proved require kept_takes_parts
 
-    keeps_parts = entries.all_changes(before.entries, (_, was, now) => {
+    parts_stay = entries.all_changes(before.entries, (_, was, now) => {
       was?.match_id is not some(id) or now?.match_id == id or not after.is_live(id)
     })
 
-    tx.guard_rule("nothing is taken from a live match", keeps_parts)
+    kept_parts_stay = tx.keeps_rule("nothing is taken from a live match", parts_stay)
+    proved require kept_parts_stay
 
-    keeps_locks = locks.all_old_rows(before.locks, _ => false) and open_from >= before.open_from
-    tx.guard_rule("a lock and its report are forever", keeps_locks)
+    locks_fixed = locks.all_old_rows(before.locks, _ => false) and open_from >= before.open_from
+    kept_locks_fixed = tx.keeps_rule("a lock and its report are forever", locks_fixed)
+    proved require kept_locks_fixed
 
     // An entry in a locked month may still join or leave a match, which is booked later.
-    keeps_entries = entries.all_changes(before.entries, (_, was, now) => match (was, now) {
+    entries_fixed = entries.all_changes(before.entries, (_, was, now) => match (was, now) {
       (some(old_entry), some(entry)) => old_entry.month == entry.month
       (some(entry), none) | (none, some(entry)) => after.is_open(entry.month)
       (none, none) => true
     })
 
-    tx.guard_rule("no entry is added to a locked month, or taken from it", keeps_entries)
+    kept_entries_fixed =
+      tx.keeps_rule("no entry is added to a locked month, or taken from it", entries_fixed)
+    proved require kept_entries_fixed
 
-    keeps_matches = matches.all_old_rows(before.matches, made => after.is_open(made.month))
+    matches_fixed = matches.all_old_rows(before.matches, made => after.is_open(made.month))
       and matches.all_new_values(before.matches, made => made.month, month => after.is_open(month))
-    tx.guard_rule("a locked month's matches never change", keeps_matches)
+    kept_matches_fixed = tx.keeps_rule("a locked month's matches never change", matches_fixed)
+    proved require kept_matches_fixed
 
     reverses_later = reversals.all_changes(before.reversals, (id, was, now) => {
       was is none
@@ -128,10 +164,11 @@ pub State is saved_state.Stored {
         and not after.is_open(original.month)
     })
 
-    tx.guard_rule(
+    kept_reverses_later = tx.keeps_rule(
       "a reversal is final, and cancels a locked match in an open month",
       reverses_later,
     )
+    proved require kept_reverses_later
 
     frees_parts = reversals.all_changes(before.reversals, (id, _, _) => {
       matches.get(id) is some(original) and after.has_freed(id, original)
@@ -140,16 +177,24 @@ pub State is saved_state.Stored {
         was is not some(undone) or after.has_freed(id, undone)
       })
 
-    tx.guard_rule("a match that's reversed or undone frees its parts", frees_parts)
+    kept_frees_parts =
+      tx.keeps_rule("a match that's reversed or undone frees its parts", frees_parts)
+    proved require kept_frees_parts
 
     by_owner = tx.role >= access.owner_role
       or (open_from == before.open_from and locks.all_changes(before.locks, (_, _, _) => false))
-    tx.guard_rule("only an owner locks a month", by_owner)
+    kept_by_owner = tx.keeps_rule("only an owner locks a month", by_owner)
+    proved require kept_by_owner
 
     ended = locks.all_changes(before.locks, (month, _, _) => {
       has_ended(month, tx.now) and not after.is_open(month)
     })
 
-    tx.guard_rule("a lock closes a month that has ended", ended)
+    kept_ended = tx.keeps_rule("a lock closes a month that has ended", ended)
+    proved require kept_ended
+
+    if not tx.skips_proof {
+      proved require if before.is_valid() { after.is_valid() }
+    }
   }
 }
