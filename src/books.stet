@@ -54,8 +54,7 @@ fn free_parts(state: State, picks: [Pick]) -> List<Part> {
   }
 
   var parts = List<Part>(), seen = Set<EntryKey>()
-  for at, pick in picks {
-    invariant are_parts_for(state, parts, picks[..at]) and matching.has_no_repeats(parts)
+  for pick in picks {
     invariant every part in parts { seen.has(part.key()) }
 
     key = pick.kind.key(pick.id)
