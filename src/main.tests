@@ -1,6 +1,12 @@
 // Scenes about the server as a whole.
-import server/scenarios { anonymous, kill, start }
-import ./desk { entry_json, is_refused, person, record, with_server }
+import tasks
+import server/access_test { Customer }
+import server/request_search
+import server/scenarios { Reply, anonymous, kill, start }
+import ./desk {
+  add_match, entry_json, is_refused, january_match, lock, person, record, record_january, report,
+  try_lock, with_server,
+}
 
 with scenarios
 
@@ -33,4 +39,82 @@ test "an amount is whole cents within the limit, and a date is real" {
     largest = person("ann").post("/lines", entry_json("L1", "2028-02-29", "-9999999999.99"))
     expect largest.json_at("amount") == "-9999999999.99"
   })
+}
+
+test "a token that's in both lists can't lock" {
+  settings = [
+    "OWNER_TOKENS=olga:olga-0123456789abcdef", "BOOKKEEPER_TOKENS=ann:olga-0123456789abcdef",
+  ]
+  scenarios.run(main, settings: settings, () => { expect try_lock("2027-01").status() == 403 })
+}
+
+// A match, a lock and a reversal, each of which needs the one before it.
+fn close_and_correct() -> List<Reply> {
+  olga = person("olga")
+  made = olga.with_header("idempotency-key", "match").post("/matches", january_match)
+  if made.end is not :status(201) { return [] }
+  locked = olga.with_header("idempotency-key", "lock").post("/months/2027-01/lock", "")
+  if locked.end is not :status(201) { return [made] }
+  path = "/matches/{made.text_at("id")}/reversal"
+  reversed = olga.with_header("idempotency-key", "reverse").post(path, `{}`)
+  if reversed.end is :status(201) { [made, locked, reversed] } else { [made, locked] }
+}
+
+// This runs many times, with a crash, a power loss or a bad disk at each write in turn.
+test "whatever fails, what was acknowledged is kept, and a retry records nothing twice" {
+  set_time_limit(120s)
+  with_server(() => {
+    record_january()
+    acknowledged = simulate(() => close_and_correct())
+    retried = close_and_correct()
+    expect retried.size == 3
+    for at, reply in acknowledged { expect retried[at].body == reply.body }
+    expect report("2027-01").int_at("matches.size") == 1
+    expect report("2027-02").int_at("reversals.size") == 1
+    expect report("2027-02").json_at("totals.unmatched_invoices") == "300.00"
+  })
+}
+
+test "whatever fails, a statement is imported whole or not at all" {
+  set_time_limit(120s)
+  with_server(() => {
+    file = "id,date,amount\nL1,2027-01-05,1\nL2,2027-01-06,2\nL3,2027-01-07,3"
+    reply = simulate(() => person("ann").post("/statements", file, :text))
+    count = person("ann").get("/lines").int_at("items.size")
+    expect count == 3 or (count == 0 and reply.end is not :status(200))
+  })
+}
+
+// The next two tests call this for each of two names, but everyone shares one set of books. It
+// leaves a reversed match, a locked one, an open one and some free entries.
+fn set_up(name: Str) -> Customer {
+  (olga, ann) = (person("olga"), person("ann"))
+  month = person("ann").get("/months").json_at("next_to_lock")
+  date = if month == "null" { "2026-01-15" } else { "2026-02-15" }
+  var ids = List<Text>()
+  for n in 0..4 {
+    id = "{name}-{n}"
+    expect ann.post("/statements", "id,date,amount\n{id},{date},2", :text).status() == 200
+    record("/invoices", id, date, "3")
+    record("/fees", id, date, "1")
+    if n == 2 { lock(date.first_bytes(7)) }
+    if n < 3 {
+      ids.push(add_match("\{\"line\":\"{id}\",\"invoices\":[\"{id}\"],\"fees\":[\"{id}\"]}"))
+    }
+  }
+
+  expect ann.post("/matches/{ids[0]}/reversal", `{"reason":"mistake"}`).status() == 201
+  expect ann.get("/matches/{ids[0]}/reversal").status() == 200
+  _ = report(date.first_bytes(7))
+  Customer { people: [olga, ann], refused: [(ann, "POST /months/*")] }
+}
+
+test "every route refuses a stranger, and a bookkeeper can't lock" {
+  set_time_limit(5m)
+  access_test.run(with_server, set_up, [:shared("/*")])
+}
+
+test "no sequence of requests breaks a rule or gets a 500" (seed: request_search.Seed) {
+  set_time_limit(5m)
+  request_search.run(with_server, seed, set_up)
 }
