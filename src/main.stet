@@ -27,7 +27,11 @@ fn main() {
   host = settings.host("HOST") else "127.0.0.1"
   port = settings.port("PORT") else 8080
   people = People.from_settings()
-  http_config = http.Config { max_body: 256 << 10, staff_role: access.owner_role }
+  http_config = http.Config {
+    max_body: 256 << 10,
+    staff_role: access.owner_role,
+    logged_params: ["collection", "id", "month"],
+  }
 
   // Check the settings first, since opening the data may upgrade it, and that can't be undone.
   http_config.validate(host)
