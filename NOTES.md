@@ -18,3 +18,22 @@
    and its items.
 5. Only an owner locks a month, and nobody sees or changes the books without a token.
 6. Nothing that the desk has acknowledged is lost, and a retry doesn't record it twice.
+
+## Other rules
+- Owners can do all that bookkeepers can, and anyone signed in may undo or reverse anyone's match.
+- A token that's in both lists is a bookkeeper's.
+- Lines, invoices and fees each have their own ids, which are case-sensitive. An id is 1 to 100 ASCII
+  letters, digits, inner spaces or `-_.:#/+`, with no `.` or `..` between slashes.
+- A description or a reason is at most 500 bytes, and a JSON body at most 256 KiB.
+- An entry can't be edited. Delete it and record it again, while its month is open.
+- An amount may be zero, and a line of zero may be matched with no items.
+- An import is all or nothing. It skips a line that's already there with the same details, and is
+  refused if an id has other details or is in the file twice. Other columns are ignored.
+- A match is booked in its line's month, or in the earliest open one if that's locked. Its items may
+  be from any month.
+- A report counts an entry as unmatched if its match is booked in a later month.
+- A match in an open month can't be reversed, and leaves no entry in the books when it's undone.
+- A reversal can't be undone. Match the items again instead.
+- A month ends at midnight UTC, and a month with nothing in it still has to be locked in its turn.
+- The first lock closes all earlier months too. They have no reports, and their unmatched invoices
+  and fees are in the first one.
