@@ -81,7 +81,14 @@ pub spec fn State.is_valid(self) -> Bool {
   }
 }
 
-pub proof fn new_state_is_valid() { claim State {}.is_valid() }
+// The rules ask `is_open` what may change, so this ties it to the locks themselves.
+pub spec fn State.honors_locks(self) -> Bool {
+  every month: YearMonth {
+    if @locks.row(month) is not none { not @is_open(month) }
+  }
+}
+
+pub proof fn new_state_is_valid() { claim State {}.is_valid() and State {}.honors_locks() }
 
 // The harm that must never happen: one entry explains money in two live matches.
 pub proof fn live_matches_share_nothing(state: State, a: Text, b: Text) {
@@ -195,6 +202,7 @@ pub State is saved_state.Stored {
 
     if not tx.skips_proof {
       proved require if before.is_valid() { after.is_valid() }
+      proved require if before.honors_locks() { after.honors_locks() }
     }
   }
 }
