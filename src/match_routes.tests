@@ -102,6 +102,22 @@ test "a reversal cancels a locked match in the next open month, and frees its it
   })
 }
 
+test "a reversal says who made it and when, and so does the match that it cancels" {
+  with_server(() => {
+    record_january()
+    id = add_match(january_match)
+    lock("2027-01")
+    scenarios.move_clock(48h)
+    expect try_reversal(id).status() == 201
+    february = report("2027-02")
+    expect february.text_at("reversals.0.reason") == "wrong customer"
+    expect february.text_at("reversals.0.by") == "bo"
+    expect february.text_at("reversals.0.at").starts_with("2027-03-03")
+    expect february.text_at("reversals.0.reverses.by") == "ann"
+    expect february.text_at("reversals.0.reverses.at").starts_with("2027-03-01")
+  })
+}
+
 test "a reversed match keeps its amounts when a freed invoice is replaced" {
   with_server(() => {
     record("/lines", "L1", "2027-01-15", "100")

@@ -95,6 +95,17 @@ test "a locked month's report reads as it did when it was reviewed, whatever fol
   })
 }
 
+test "a late line keeps its date, and is listed under the month that it's booked in" {
+  with_server(() => {
+    record_january()
+    lock("2027-01")
+    record("/lines", "L2", "2027-01-20", "40")
+    expect report("2027-02").json_at("lines")
+      == `[{"id":"L2","date":"2027-01-20","month":"2027-02","amount":40.00,"description":""}]`
+    expect not report("2027-01").contains("L2")
+  })
+}
+
 test "If-Match refuses a lock if the report has changed since it was reviewed" {
   with_server(() => {
     record_january()

@@ -1,0 +1,253 @@
+// A slow, plain model of the books that's written from SPEC.md and NOTES.md. It keeps only the
+// history, and works out every month's report from it afresh, even a locked one's. It shares no
+// code with the reports and views that it checks.
+import json
+import random
+import time
+import ./entry { Kind }
+
+// In the model, a month is a number. They cross a year's end, and stop where a scene's clock
+// starts.
+const months: List<Text> = ["2026-10", "2026-11", "2026-12", "2027-01", "2027-02", "2027-03"]
+pub const last_ended = 5
+
+pub fn month_text(month: Int) -> Text { months[month - 1] }
+
+pub data Stamp { by: Text, at: Moment }
+pub data Sent { kind: Kind, id: Text, dollars: Int, month: Int, day: Int, description: Text }
+pub data Wanted { line: Text, invoices: List<Text>, fees: List<Text> }
+
+pub fn Sent.date(self) -> time.Date {
+  time.Date.parse("{month_text(@month)}-{@day.zero_pad(2)}") else panic("every month has that day")
+}
+
+pub type Step =
+  | add(Sent)
+  | delete(Kind, Text)
+  | add_match(Wanted)
+  | undo(Text)
+  | reverse(Text, Text)
+  | lock(Int)
+
+// `month` is the month that it's booked in.
+data Recorded { sent: Sent, month: Int }
+data Cancelled { month: Int, reason: Text, stamp: Stamp }
+data Matched { id: Text, members: List<Recorded>, month: Int, stamp: Stamp, reversal: Cancelled? }
+
+pub type Model { entries: List<Recorded> = [], matches: List<Matched> = [], locked: List<Int> = [] }
+
+pub fn Model.new() -> Model { Model {} }
+
+fn Model.first_open(self) -> Int { (@locked.last() else 0) + 1 }
+
+fn Model.find(self, kind: Kind, id: Str) -> Recorded? {
+  copy try @entries.first_where(entry => entry.sent.kind == kind and entry.sent.id == id)
+}
+
+// The matches that had the entry, and were live at the end of that month.
+fn Model.holders(self, entry: Recorded, as_of: Int = 12) -> List<Matched> {
+  @matches.filter(made => {
+    made.month <= as_of
+      and not (made.reversal is some(reversal) and reversal.month <= as_of)
+      and made.members.has(entry)
+  })
+}
+
+fn Model.is_matched(self, entry: Recorded, as_of: Int = 12) -> Bool {
+  not @holders(entry, as_of).is_empty()
+}
+
+// Takes the step if it's allowed, and returns whether it was. A new match gets `new_id`.
+pub fn Model.apply(edit self, step: Step, stamp: Stamp, new_id: Str) -> Bool {
+  match step {
+    :add(sent) => @add(sent)
+    :delete(kind, id) => @delete(kind, id)
+    :add_match(wanted) => @add_match(new_id, wanted, stamp)
+    :undo(id) => @undo(id)
+    :reverse(id, reason) => @reverse(id, reason, stamp)
+    :lock(month) => stamp.by == "olga" and @lock(month)
+  }
+}
+
+fn Model.add(edit self, sent: Sent) -> Bool {
+  if @find(sent.kind, sent.id) is not none { return false }
+  @entries.push(Recorded { sent, month: max(sent.month, @first_open()) })
+  true
+}
+
+fn Model.delete(edit self, kind: Kind, id: Str) -> Bool {
+  entry = @find(kind, id) else return false
+  if entry.month < @first_open() or @is_matched(entry) { return false }
+  @entries.retain(other => other != entry)
+  true
+}
+
+fn Model.add_match(edit self, id: Str, wanted: Wanted, stamp: Stamp) -> Bool {
+  line = @find(:line, wanted.line) else return false
+  var members: List<Recorded> = [line], left = line.sent.dollars
+  for kind in [Kind.invoice, Kind.fee] {
+    for item in if kind is :fee { wanted.fees } else { wanted.invoices } {
+      entry = @find(kind, item) else return false
+      if members.has(entry) { return false }
+      left += if kind is :fee { entry.sent.dollars } else { -entry.sent.dollars }
+      members.push(entry)
+    }
+  }
+
+  if left != 0 or members.any(entry => @is_matched(entry)) { return false }
+  month = max(line.month, @first_open())
+  @matches.push(Matched { id, members, month, stamp, reversal: none })
+  true
+}
+
+fn Model.undo(edit self, id: Str) -> Bool {
+  at = @matches.find_where(made => made.id == id) else return false
+  if @locked.has(@matches[at].month) { return false }
+  _ = @matches.remove(at)
+  true
+}
+
+fn Model.reverse(edit self, id: Str, reason: Str, stamp: Stamp) -> Bool {
+  at = @matches.find_where(made => made.id == id) else return false
+  if not @locked.has(@matches[at].month) or @matches[at].reversal is not none { return false }
+  @matches[at].reversal = Cancelled { month: @first_open(), reason, stamp }
+  true
+}
+
+fn Model.next_to_lock(self) -> Int? {
+  if not @locked.is_empty() { return @first_open() }
+  @entries.filter(entry => entry.sent.kind is :line).map(entry => entry.month).min()
+}
+
+fn Model.lock(edit self, month: Int) -> Bool {
+  if @next_to_lock() != month or month > last_ended { return false }
+  @locked.push(month)
+  true
+}
+
+// Draws a step from so few ids, days and amounts that they often meet or tie.
+pub fn Model.draw_step(self, edit rng: random.Rng) -> Step {
+  kind = Kind.all[rng.below(3)]
+  id = "{rng.below(5)}"
+  month = 1 + rng.below(last_ended + 1)
+  match_id = rng.choice(@matches.map(made => made.id)) else "none"
+  words = "note {rng.below(1000)}"
+  match rng.below(20) {
+    0..=3 => {
+      dollars = [1, 1, 1, 2, -1, 0][rng.below(6)]
+      :add(Sent { kind, id, dollars, month, day: [1, 28][rng.below(2)], description: words })
+    }
+    4 => :delete(kind, id)
+    5 => :undo(match_id)
+    6 => :reverse(match_id, words)
+    7..=8 => :lock(month)
+    else => {
+      var wanted = Wanted { line: id, invoices: [], fees: [] }
+      for _ in 0..rng.below(4) {
+        item = "{rng.below(5)}"
+        if rng.below(3) == 0 { wanted.fees.push(item) } else { wanted.invoices.push(item) }
+      }
+
+      :add_match(wanted)
+    }
+  }
+}
+
+// Olga, the owner, takes most of the steps, so that months get locked.
+pub fn draw_person(edit rng: random.Rng) -> Text {
+  ["olga", "olga", "olga", "ann", "bo"][rng.below(5)]
+}
+
+// The rest is the JSON that a client should see, to the byte.
+
+fn object(members: [(Str, Text)]) -> Text {
+  "\{" + members.map(((name, value)) => "\"{name}\":{value}").join(",") + "}"
+}
+
+fn array(items: [Text]) -> Text { "[" + items.join(",") + "]" }
+
+fn total(entries: [Recorded]) -> Text { "{entries.sum(entry => entry.sent.dollars)}.00" }
+
+fn Recorded.members(self) -> List<(Str, Text)> {
+  [
+    ("id", json.quote(@sent.id)),
+    ("date", json.quote("{@sent.date()}")),
+    ("month", json.quote(month_text(@month))),
+    ("amount", "{@sent.dollars}.00"),
+    ("description", json.quote(@sent.description)),
+  ]
+}
+
+fn by_date(entries: [Recorded]) -> Text {
+  sorted = entries.sorted_by(entry => (entry.sent.month, entry.sent.day, entry.sent.id[..]))
+  array(sorted.map(entry => object(entry.members())))
+}
+
+fn Matched.parts(self, kind: Kind) -> List<Text> {
+  @members
+    .filter(entry => entry.sent.kind == kind)
+    .map(entry => object([("id", json.quote(entry.sent.id)), ("amount", total([entry]))]))
+}
+
+// A month's report doesn't know of a reversal that came after it.
+fn Matched.json(self, as_of: Int = 12) -> Text {
+  var members: List<(Str, Text)> = [
+    ("id", json.quote(@id)),
+    ("month", json.quote(month_text(@month))),
+    ("line", @parts(:line)[0]),
+    ("invoices", array(@parts(:invoice))),
+    ("fees", array(@parts(:fee))),
+    ("by", json.quote(@stamp.by)),
+    ("at", json.encode(@stamp.at)),
+  ]
+  if @reversal is some(reversal) and reversal.month <= as_of {
+    members.push(("reversed_in", json.quote(month_text(reversal.month))))
+  }
+
+  object(members)
+}
+
+fn Matched.reversal_json(self) -> Text? {
+  reversal = try @reversal
+  object([
+    ("month", json.quote(month_text(reversal.month))),
+    ("reason", json.quote(reversal.reason)),
+    ("by", json.quote(reversal.stamp.by)),
+    ("at", json.encode(reversal.stamp.at)),
+    ("reverses", @json()),
+  ])
+}
+
+fn Model.unmatched(self, kind: Kind, month: Int) -> List<Recorded> {
+  @entries.filter(entry => {
+    entry.sent.kind == kind and entry.month <= month and not @is_matched(entry, as_of: month)
+  })
+}
+
+pub fn Model.report(self, month: Int) -> Text? {
+  if @locked.first() is some(first) and month < first { return none }
+  lines = @entries.filter(entry => entry.sent.kind is :line and entry.month == month)
+  made = @matches.filter(it => it.month == month)
+  reversed = @matches.filter(it => it.reversal?.month == month)
+  totals = object([
+    ("lines", total(lines)),
+    ("matched", total(made.map(it => it.members[0]))),
+    ("reversed", total(reversed.map(it => it.members[0]))),
+    ("unmatched_lines", total(@unmatched(:line, month))),
+    ("unmatched_invoices", total(@unmatched(:invoice, month))),
+    ("unmatched_fees", total(@unmatched(:fee, month))),
+  ])
+  unmatched = object([
+    ("lines", by_date(@unmatched(:line, month))),
+    ("invoices", by_date(@unmatched(:invoice, month))),
+    ("fees", by_date(@unmatched(:fee, month))),
+  ])
+  object([
+    ("month", json.quote(month_text(month))),
+    ("totals", totals),
+    ("unmatched", unmatched),
+    ("lines", by_date(lines)),
+    ("matches", array(made.map(it => it.json(as_of: month)))),
+    ("reversals", array(reversed.filter_map(it => it.reversal_json()))),
+  ])
+}
