@@ -16,6 +16,7 @@ pub fn month_text(month: Int) -> Text { months[month - 1] }
 pub data Stamp { by: Text, at: Moment }
 pub data Sent { kind: Kind, id: Text, dollars: Int, month: Int, day: Int, description: Text }
 pub data Wanted { line: Text, invoices: List<Text>, fees: List<Text> }
+pub Wanted is json.Json
 
 pub fn Sent.date(self) -> time.Date {
   time.Date.parse("{month_text(@month)}-{@day.zero_pad(2)}") else panic("every month has that day")
@@ -34,11 +35,15 @@ data Recorded { sent: Sent, month: Int }
 data Cancelled { month: Int, reason: Text, stamp: Stamp }
 data Matched { id: Text, members: List<Recorded>, month: Int, stamp: Stamp, reversal: Cancelled? }
 
-pub type Model { entries: List<Recorded> = [], matches: List<Matched> = [], locked: List<Int> = [] }
+pub type Model {
+  entries: List<Recorded> = [],
+  matches: List<Matched> = [],
+  locked: Map<Int, Stamp> = Map(),
+}
 
 pub fn Model.new() -> Model { Model {} }
 
-fn Model.first_open(self) -> Int { (@locked.last() else 0) + 1 }
+fn Model.first_open(self) -> Int { (@locked.keys().last() else 0) + 1 }
 
 fn Model.find(self, kind: Kind, id: Str) -> Recorded? {
   copy try @entries.first_where(entry => entry.sent.kind == kind and entry.sent.id == id)
@@ -65,7 +70,7 @@ pub fn Model.apply(edit self, step: Step, stamp: Stamp, new_id: Str) -> Bool {
     :add_match(wanted) => @add_match(new_id, wanted, stamp)
     :undo(id) => @undo(id)
     :reverse(id, reason) => @reverse(id, reason, stamp)
-    :lock(month) => stamp.by == "olga" and @lock(month)
+    :lock(month) => stamp.by == "olga" and @lock(month, stamp)
   }
 }
 
@@ -119,9 +124,9 @@ fn Model.next_to_lock(self) -> Int? {
   @entries.filter(entry => entry.sent.kind is :line).map(entry => entry.month).min()
 }
 
-fn Model.lock(edit self, month: Int) -> Bool {
+fn Model.lock(edit self, month: Int, stamp: Stamp) -> Bool {
   if @next_to_lock() != month or month > last_ended { return false }
-  @locked.push(month)
+  @locked[month] = stamp
   true
 }
 
@@ -225,7 +230,7 @@ fn Model.unmatched(self, kind: Kind, month: Int) -> List<Recorded> {
 }
 
 pub fn Model.report(self, month: Int) -> Text? {
-  if @locked.first() is some(first) and month < first { return none }
+  if @locked.keys().first() is some(first) and month < first { return none }
   lines = @entries.filter(entry => entry.sent.kind is :line and entry.month == month)
   made = @matches.filter(it => it.month == month)
   reversed = @matches.filter(it => it.reversal?.month == month)
@@ -250,4 +255,56 @@ pub fn Model.report(self, month: Int) -> Text? {
     ("matches", array(made.map(it => it.json(as_of: month)))),
     ("reversals", array(reversed.filter_map(it => it.reversal_json()))),
   ])
+}
+
+fn Model.entry_json(self, entry: Recorded) -> Text {
+  holder = @holders(entry).first().map(made => json.quote(made.id)) else "null"
+  object(entry.members() + [("match_id", holder)])
+}
+
+fn Model.page(self, entries: [Recorded]) -> Text {
+  items = entries.sorted_by(entry => entry.sent.id[..]).map(entry => @entry_json(entry))
+  object([("items", array(items)), ("next", "null")])
+}
+
+fn lock_json(month: Int, stamp: Stamp) -> Text {
+  object([
+    ("month", json.quote(month_text(month))),
+    ("by", json.quote(stamp.by)),
+    ("at", json.encode(stamp.at)),
+  ])
+}
+
+// The reply to a step that has just been taken.
+pub fn Model.reply(self, step: Step) -> Text? {
+  match step {
+    :add(sent) => @entry_json(try @find(sent.kind, sent.id))
+    :add_match(_) => (try @matches.last()).json()
+    :reverse(id, _) => (try @matches.first_where(made => made.id == id)).reversal_json()
+    :lock(month) => lock_json(month, try @locked.get(month))
+    :delete(_, _) | :undo(_) => ""
+  }
+}
+
+// Every path that a client can read, with its body, or with none for a 404.
+pub fn Model.pages(self) -> Map<Text, Text?> {
+  var pages = Map<Text, Text?>()
+  for kind in Kind.all {
+    entries = @entries.filter(entry => entry.sent.kind == kind)
+    pages["/{kind.name}s"] = @page(entries)
+    pages["/{kind.name}s?unmatched=true"] = @page(entries.filter(entry => not @is_matched(entry)))
+    for entry in entries { pages["/{kind.name}s/{entry.sent.id}"] = @entry_json(entry) }
+  }
+
+  for made in @matches {
+    pages["/matches/{made.id}"] = made.json()
+    pages["/matches/{made.id}/reversal"] = made.reversal_json()
+  }
+
+  for month in 1..=months.size { pages["/months/{month_text(month)}/report"] = @report(month) }
+  pages["/months"] = object([
+    ("locked", array(@locked.map((month, stamp) => lock_json(month, stamp)))),
+    ("next_to_lock", @next_to_lock().map(month => json.quote(month_text(month))) else "null"),
+  ])
+  pages
 }
