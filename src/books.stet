@@ -143,13 +143,6 @@ fn release(edit state: State, match_id: Str, parts: [Part]) {
   }
 }
 
-// The books begin with the month of the earliest statement line, and go on with no gaps. So a
-// mistyped month is refused, which matters since a lock can't be undone.
-pub fn next_to_lock(state: State) -> YearMonth? {
-  if state.locks.size() > 0 { return state.open_from }
-  state.entries.all_by(it => it.line_month).limit(1).values().first()?.month
-}
-
 pub fn lock_month(edit state: State, tx: Tx, month: YearMonth) -> Lock {
   claim if succeeds {
     state.locks.row(month) == result and not state.is_open(month)
@@ -164,7 +157,7 @@ pub fn lock_month(edit state: State, tx: Tx, month: YearMonth) -> Lock {
     fail error.conflict("That month hasn't ended.", code: "not_ended")
   }
 
-  next = next_to_lock(state)
+  next = state.next_to_lock()
     else fail error.conflict("There are no statement lines yet.", code: "no_lines")
   if month != next {
     fail error.conflict("That month isn't the next to lock. See GET /months.", code: "out_of_order")

@@ -26,7 +26,7 @@ Months is Json { writes_null = true }
 fn list(_: SignedIn<Text>, request: Request) -> Months {
   database.read(request, state => Months {
     locked: state.locks.all().map(row => view(row.key(), row.value())),
-    next_to_lock: books.next_to_lock(state),
+    next_to_lock: state.next_to_lock(),
   })
 }
 

@@ -67,6 +67,10 @@ pub fn text(state: State, month: YearMonth) -> Text? {
   if state.is_open(month) { of_open_month(state, month) } else { none }
 }
 
+pub fn has_heading(report: Str, month: YearMonth) -> Bool {
+  report.starts_with("\{\"month\":\"{month}\",\"totals\":")
+}
+
 // This is only right for an open month, since a locked month's matches may have been reversed.
 pub fn of_open_month(state: State, month: YearMonth) -> Text {
   require state.is_open(month)

@@ -5,6 +5,7 @@ import server/store
 import ./access
 import ./entry { Entry, EntryKey, Kind }
 import ./matching { Match, Part, Reversal }
+import ./reports
 
 pub data EntryIndexes {
   unmatched: store.Index<Text>,  // by the name of their kind
@@ -55,7 +56,18 @@ pub fn State.is_live(self, match_id: Str) -> Bool {
   @matches.has(match_id) and not @reversals.has(match_id)
 }
 
-pub fn has_ended(month: YearMonth, now: Moment) -> Bool { month < time.date(now).year_month() }
+// The books begin with the month of the earliest statement line, and go on with no gaps. So a
+// mistyped month is refused, which matters since a lock can't be undone.
+pub fn State.next_to_lock(self) -> YearMonth? {
+  if @locks.size() > 0 { return @open_from }
+  @entries.all_by(it => it.line_month).limit(1).values().first()?.month
+}
+
+pub fn has_ended(month: YearMonth, now: Moment) -> Bool {
+  claim result == (month.last_day() < time.date(now))
+
+  month < time.date(now).year_month()
+}
 
 // Whether the part's entry has that amount, and names that match as its own.
 fn State.holds(self, match_id: Str, part: Part) -> Bool {
@@ -200,7 +212,33 @@ pub State is saved_state.Stored {
     kept_ended = tx.keeps_rule("a lock closes a month that has ended", ended)
     proved require kept_ended
 
+    in_turn = locks.all_changes(before.locks, (month, _, _) => {
+      month == before.next_to_lock() and month.months_until(open_from) == 1
+    })
+
+    kept_in_turn = tx.keeps_rule("a lock closes the next month in turn, and no later one", in_turn)
+    proved require kept_in_turn
+
+    closed_by_lock = open_from == before.open_from or locks.size() > before.locks.size()
+    kept_closed_by_lock = tx.keeps_rule("only a lock closes a month", closed_by_lock)
+    proved require kept_closed_by_lock
+
+    // Making a report again would slow down every lock, while other writers wait. So only its
+    // heading is checked here, and the whole of it is proved below.
+    headed = locks.all_changes(before.locks, (month, _, now) => {
+      now is some(lock) and reports.has_heading(lock.report, month)
+    })
+
+    tx.guard_rule("a lock's report is headed by its month", headed)
+
     if not tx.skips_proof {
+      // A lock saves the month's own report, as it read just before.
+      proved require every month: YearMonth {
+        if before.locks.row(month) is none and locks.row(month) is some(lock) {
+          before.is_open(month) and lock.report == reports.of_open_month(before, month)
+        }
+      }
+
       proved require if before.is_valid() { after.is_valid() }
       proved require if before.honors_locks() { after.honors_locks() }
     }

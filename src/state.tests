@@ -18,6 +18,12 @@ fn details(month: YearMonth, amount: Amount) -> Details {
 // January is locked, with the match "jan". February is open, with the match "feb", and a line and
 // an invoice that are free. A match's line and invoice have its id, and every amount is 10.
 fn sample() -> State {
+  var state = before_first_lock()
+  _ = books.lock_month(edit state, tx_with(access.owner_role), january)
+  state
+}
+
+fn before_first_lock() -> State {
   var state = State {}
   for (id, month) in [("jan", january), ("feb", february), ("free", february)] {
     for kind in [Kind.line, Kind.invoice] {
@@ -30,13 +36,16 @@ fn sample() -> State {
     _ = books.add_match(edit state, tx_with(0), id, id, [Pick { kind: :invoice, id, field: "" }])
   }
 
-  _ = books.lock_month(edit state, tx_with(access.owner_role), january)
   state
 }
 
 // Returns the name of the first rule that the edit breaks, or "" if it breaks none.
-fn broken_by(make_edit: fn(edit State), role: Int = access.owner_role) -> Text {
-  before = sample()
+fn broken_by(
+  make_edit: fn(edit State),
+  role: Int = access.owner_role,
+  from: State? = none,
+) -> Text {
+  before = from else sample()
   var after = copy before, tx = tx_with(role)
   make_edit(edit after)
   saved_state.run_rules(before, after, edit tx)
@@ -61,7 +70,8 @@ fn State.force_reversal(edit self, id: Str, month: YearMonth) {
 }
 
 fn State.force_lock(edit self, month: YearMonth) {
-  @locks.put(month, Lock { by: "", at: Moment.epoch(), report: "" })
+  report = reports.text(self, month) else ""
+  @locks.put(month, Lock { by: "", at: Moment.epoch(), report })
   @open_from = month.plus_months(1) else panic("it's 2027")
 }
 
@@ -127,4 +137,28 @@ test "only an owner locks, and only a month that has ended" {
   expect broken_by(state => { state.open_from = march }, access.bookkeeper_role)
     .contains("an owner")
   expect broken_by(state => state.force_lock(march)).contains("has ended")
+}
+
+test "a month is closed only by its own lock, in its turn" {
+  expect broken_by(state => { state.open_from = march }).contains("only a lock closes")
+  expect broken_by(state => {
+    state.force_lock(february)
+    state.open_from = YearMonth { year: 2027, month: 4 }
+  }).contains("no later one")
+
+  december = YearMonth { year: 2026, month: 12 }
+  expect broken_by(state => state.force_lock(january), from: before_first_lock()) == ""
+  expect broken_by(state => state.force_lock(each(december, february)), from: before_first_lock())
+    .contains("in turn")
+  expect broken_by(state => state.force_lock(december)).contains("forever")
+  expect broken_by(state => state.force_lock(january), from: State {}).contains("in turn")
+}
+
+test "a lock can't be saved with no report, or with another month's" {
+  report =
+    each("", "\{}", reports.text(sample(), january) else "", reports.text(sample(), march) else "")
+  expect broken_by(state => {
+    state.force_lock(february)
+    _ = state.locks.update(february, lock => { lock.report = report })
+  }).contains("headed by its month")
 }
