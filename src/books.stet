@@ -9,14 +9,9 @@ import ./matching { Match, Part, Reversal }
 import ./reports
 import ./state { has_ended, Lock, State }
 
-// What belongs in a locked month is booked in the earliest open one.
-fn booking_month(state: State, month: YearMonth) -> YearMonth {
-  if state.is_open(month) { month } else { state.open_from }
-}
-
 pub fn add_entry(edit state: State, key: EntryKey, details: Details) -> Entry {
   if state.entries.has(key) { fail error.conflict("That id is in use.", code: "id_taken") }
-  entry = Entry { details, month: booking_month(state, details.date.year_month()) }
+  entry = Entry { details, month: state.booking_month(details.date.year_month()) }
   state.entries.insert(key, entry)
   entry
 }
@@ -95,7 +90,7 @@ pub fn add_match(edit state: State, tx: Tx, id: Str, line_id: Str, items: [Pick]
     _ = state.entries.update(part.key(), entry => { entry.match_id = id })
   }
 
-  made = Match { parts, month: booking_month(state, line.month), by: tx.user_id, at: tx.now }
+  made = Match { parts, month: state.booking_month(line.month), by: tx.user_id, at: tx.now }
   state.matches.insert(id, made)
   made
 }

@@ -56,6 +56,16 @@ pub fn State.is_live(self, match_id: Str) -> Bool {
   @matches.has(match_id) and not @reversals.has(match_id)
 }
 
+// What belongs in a locked month is booked in the earliest open one.
+pub fn State.booking_month(self, month: YearMonth) -> YearMonth {
+  claim result >= month and @is_open(result)
+  claim every other: YearMonth {
+    if other >= month and @is_open(other) { result <= other }
+  }
+
+  if @is_open(month) { month } else { @open_from }
+}
+
 // The books begin with the month of the earliest statement line, and go on with no gaps. So a
 // mistyped month is refused, which matters since a lock can't be undone.
 pub fn State.next_to_lock(self) -> YearMonth? {
@@ -79,6 +89,8 @@ fn State.holds(self, match_id: Str, part: Part) -> Bool {
 fn State.has_freed(self, match_id: Str, ended: Match) -> Bool {
   ended.parts.all(part => @entries.get(part.key())?.match_id != match_id)
 }
+
+fn is_signed(tx: Tx, by: Str, at: Moment) -> Bool { by == tx.user_id and at == tx.now }
 
 // Every live match holds each of its parts. `rules` proves that each change keeps this true.
 pub spec fn State.is_valid(self) -> Bool {
@@ -189,6 +201,38 @@ pub State is saved_state.Stored {
     )
     proved require kept_reverses_later
 
+    // The next three rules leave just one month for each thing to be booked in.
+    entries_booked = entries.all_changes(before.entries, (_, was, now) => {
+      was is not none
+        or now is not some(entry)
+        or entry.month == after.booking_month(entry.details.date.year_month())
+    })
+
+    kept_entries_booked =
+      tx.keeps_rule("an entry is booked in the first open month from its date", entries_booked)
+    proved require kept_entries_booked
+
+    matches_booked = matches.all_changes(before.matches, (_, _, now) => {
+      now is not some(made) or made.parts.all(part => {
+        part.kind is not :line
+          or (entries.get(part.key()) is some(line)
+            and made.month == after.booking_month(line.month))
+      })
+    })
+
+    kept_matches_booked =
+      tx.keeps_rule("a match is booked in the first open month from its line's", matches_booked)
+    proved require kept_matches_booked
+
+    reversals_booked = reversals.all_new_values(
+      before.reversals,
+      reversal => reversal.month,
+      month => month == open_from,
+    )
+    kept_reversals_booked =
+      tx.keeps_rule("a reversal is booked in the earliest open month", reversals_booked)
+    proved require kept_reversals_booked
+
     frees_parts = reversals.all_changes(before.reversals, (id, _, _) => {
       matches.get(id) is some(original) and after.has_freed(id, original)
     })
@@ -230,6 +274,21 @@ pub State is saved_state.Stored {
     })
 
     tx.guard_rule("a lock's report is headed by its month", headed)
+
+    signed = matches.all_changes(
+      before.matches,
+      (_, _, now) => now is not some(made) or is_signed(tx, made.by, made.at),
+    )
+      and reversals.all_changes(
+        before.reversals,
+        (_, _, now) => now is not some(reversal) or is_signed(tx, reversal.by, reversal.at),
+      )
+      and locks.all_changes(
+        before.locks,
+        (_, _, now) => now is not some(lock) or is_signed(tx, lock.by, lock.at),
+      )
+    kept_signed = tx.keeps_rule("a match, a reversal or a lock says who made it, and when", signed)
+    proved require kept_signed
 
     if not tx.skips_proof {
       // A lock saves the month's own report, as it read just before.

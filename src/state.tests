@@ -7,9 +7,9 @@ const january = YearMonth { year: 2027, month: 1 }
 const february = YearMonth { year: 2027, month: 2 }
 const march = YearMonth { year: 2027, month: 3 }
 
-fn tx_with(role: Int) -> Tx {
-  saved_state.fake_tx("someone", march.first_day().start_of_day(), role)
-}
+fn now() -> Moment { march.first_day().start_of_day() }
+
+fn tx_with(role: Int) -> Tx { saved_state.fake_tx("someone", now(), role) }
 
 fn details(month: YearMonth, amount: Amount) -> Details {
   Details { date: month.first_day(), amount, description: "" }
@@ -61,17 +61,17 @@ fn State.force_match(edit self, invoices: [Str], amount: Amount = 10, month: Yea
   var parts: List<Part> = [Part { kind: :line, id: "free", amount }]
   for id in invoices { parts.push(Part { kind: :invoice, id, amount: 10 }) }
   for part in parts { @set_holder(part.kind, part.id, "new") }
-  @matches.insert("new", Match { parts, month, by: "", at: Moment.epoch() })
+  @matches.insert("new", Match { parts, month, by: "someone", at: now() })
 }
 
 fn State.force_reversal(edit self, id: Str, month: YearMonth) {
   for kind in [Kind.line, Kind.invoice] { @set_holder(kind, id, none) }
-  @reversals.insert(id, Reversal { month, reason: "", by: "", at: Moment.epoch() })
+  @reversals.insert(id, Reversal { month, reason: "", by: "someone", at: now() })
 }
 
 fn State.force_lock(edit self, month: YearMonth) {
   report = reports.text(self, month) else ""
-  @locks.put(month, Lock { by: "", at: Moment.epoch(), report })
+  @locks.put(month, Lock { by: "someone", at: now(), report })
   @open_from = month.plus_months(1) else panic("it's 2027")
 }
 
@@ -97,7 +97,10 @@ test "nothing is in two live matches" {
 }
 
 test "a locked month doesn't change" {
-  expect broken_by(state => state.force_lock(january)).contains("forever")
+  expect broken_by(state => {
+    _ = state.locks.update(january, lock => { lock.report += " " })
+  }).contains("forever")
+
   expect broken_by(state => state.locks.remove(january)).contains("forever")
   expect broken_by(state => { state.open_from = january }).contains("forever")
   expect broken_by(state => state.entries.remove(Kind.fee.key("jan"))).contains("no entry")
@@ -161,4 +164,43 @@ test "a lock can't be saved with no report, or with another month's" {
     state.force_lock(february)
     _ = state.locks.update(february, lock => { lock.report = report })
   }).contains("headed by its month")
+}
+
+test "nothing is booked in some other open month" {
+  for (dated, booked, is_right) in [
+    (january, february, true),
+    (january, march, false),
+    (march, march, true),
+    (march, february, false),
+  ] {
+    entry = Entry { details: details(dated, 1), month: booked }
+    broken = broken_by(state => state.entries.insert(Kind.fee.key("new"), entry))
+    expect if is_right { broken == "" } else { broken.contains("an entry is booked") }
+  }
+
+  expect broken_by(state => state.force_match(["free"], month: march)).contains("a match is booked")
+  expect broken_by(state => state.force_reversal("jan", march)).contains("a reversal is booked")
+
+  // This line is in March, so its match can't be in February.
+  var later = sample()
+  later.entries.put(Kind.line.key("free"), Entry { details: details(march, 10), month: march })
+  expect broken_by(state => state.force_match(["free"]), from: later).contains("a match is booked")
+}
+
+test "nobody signs for someone else, or for another time" {
+  (by, at) = each(("someone else", now()), ("someone", now() - 1ms))
+  expect broken_by(state => {
+    state.force_match(["free"])
+    _ = state.matches.update("new", made => { made = Match { ..made, by, at } })
+  }).contains("who made it")
+
+  expect broken_by(state => {
+    state.force_reversal("jan", february)
+    _ = state.reversals.update("jan", reversal => { reversal = Reversal { ..reversal, by, at } })
+  }).contains("who made it")
+
+  expect broken_by(state => {
+    state.force_lock(february)
+    _ = state.locks.update(february, lock => { lock = Lock { ..lock, by, at } })
+  }).contains("who made it")
 }
