@@ -86,6 +86,9 @@ pub fn add_match(edit state: State, tx: Tx, id: Str, line_id: Str, items: [Pick]
     }
 
     invariant every i in 0..at { state.entries.row(parts[i].key())?.match_id == id }
+    invariant every key: EntryKey {
+      state.entries.row(key) == (old state).entries.row(key) or matching.lists(parts, key)
+    }
 
     _ = state.entries.update(part.key(), entry => { entry.match_id = id })
   }

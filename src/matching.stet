@@ -30,6 +30,16 @@ pub fn is_balanced(parts: [Part]) -> Bool {
   net(parts) == total(parts, :line)
 }
 
+pub spec fn lists(parts: [Part], key: EntryKey) -> Bool {
+  any part in parts { part.key() == key }
+}
+
+pub fn keys(parts: [Part]) -> Set<EntryKey> {
+  claim every key: EntryKey { result.has(key) == lists(parts, key) }
+
+  Set.of(parts.map(part => part.key()))
+}
+
 pub spec fn has_no_repeats(parts: [Part]) -> Bool {
   every i in 0..parts.size {
     every j in 0..i { parts[i].key() != parts[j].key() }

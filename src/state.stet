@@ -90,6 +90,12 @@ fn State.has_freed(self, match_id: Str, ended: Match) -> Bool {
   ended.parts.all(part => @entries.get(part.key())?.match_id != match_id)
 }
 
+// The set keeps this from taking quadratic time on a match with thousands of parts.
+fn State.is_joined_only_by_parts(self, before: State, match_id: Str, made: Match) -> Bool {
+  keys = matching.keys(made.parts)
+  @entries.all_changes(before.entries, (key, _, now) => now?.match_id != match_id or keys.has(key))
+}
+
 fn is_signed(tx: Tx, by: Str, at: Moment) -> Bool { by == tx.user_id and at == tx.now }
 
 // Every live match holds each of its parts. `rules` proves that each change keeps this true.
@@ -105,6 +111,28 @@ pub spec fn State.is_valid(self) -> Bool {
   }
 }
 
+// The other way around: an entry that names a match is a part of it, and that match is live.
+pub spec fn State.has_no_strays(self) -> Bool {
+  every key: EntryKey {
+    if @entries.row(key)?.match_id is some(id) {
+      @reversals.row(id) is none
+        and @matches.row(id) is some(made)
+        and matching.lists(made.parts, key)
+    }
+  }
+}
+
+// A reversal comes after its match, which is locked, and no later than the earliest open month.
+pub spec fn State.reverses_in_order(self) -> Bool {
+  every id: Text {
+    if @reversals.row(id) is some(reversal) {
+      @matches.row(id) is some(made)
+        and made.month < reversal.month
+        and reversal.month <= @open_from
+    }
+  }
+}
+
 // The rules ask `is_open` what may change, so this ties it to the locks themselves.
 pub spec fn State.honors_locks(self) -> Bool {
   every month: YearMonth {
@@ -112,7 +140,12 @@ pub spec fn State.honors_locks(self) -> Bool {
   }
 }
 
-pub proof fn new_state_is_valid() { claim State {}.is_valid() and State {}.honors_locks() }
+// This is true of new books, and `rules` proves that every change keeps each part of it true.
+pub spec fn State.is_sound(self) -> Bool {
+  @is_valid() and @has_no_strays() and @reverses_in_order() and @honors_locks()
+}
+
+pub proof fn new_state_is_sound() { claim State {}.is_sound() }
 
 // The harm that must never happen: one entry explains money in two live matches.
 pub proof fn live_matches_share_nothing(state: State, a: Text, b: Text) {
@@ -166,6 +199,21 @@ pub State is saved_state.Stored {
 
     kept_parts_stay = tx.keeps_rule("nothing is taken from a live match", parts_stay)
     proved require kept_parts_stay
+
+    // An entry that named any other match would be in no unmatched list, and could never be
+    // matched.
+    joins_new_match = entries.all_changes(before.entries, (_, was, now) => {
+      now?.match_id is not some(id)
+        or was?.match_id == id
+        or (matches.has(id) and not before.matches.has(id))
+    })
+      and matches.all_changes(before.matches, (id, _, now) => {
+        now is not some(made) or after.is_joined_only_by_parts(before, id, made)
+      })
+
+    kept_joins_new_match =
+      tx.keeps_rule("an entry only joins a new match that lists it", joins_new_match)
+    proved require kept_joins_new_match
 
     locks_fixed = locks.all_old_rows(before.locks, _ => false) and open_from >= before.open_from
     kept_locks_fixed = tx.keeps_rule("a lock and its report are forever", locks_fixed)
@@ -299,6 +347,8 @@ pub State is saved_state.Stored {
       }
 
       proved require if before.is_valid() { after.is_valid() }
+      proved require if before.is_sound() { after.has_no_strays() }
+      proved require if before.is_sound() { after.reverses_in_order() }
       proved require if before.honors_locks() { after.honors_locks() }
     }
   }

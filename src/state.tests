@@ -204,3 +204,19 @@ test "nobody signs for someone else, or for another time" {
     _ = state.locks.update(february, lock => { lock = Lock { ..lock, by, at } })
   }).contains("who made it")
 }
+
+test "an entry can't name a match that's missing, reversed or not its own" {
+  expect broken_by(state => state.set_holder(:invoice, "free", each("missing", "jan", "feb")))
+    .contains("only joins")
+  stray = Entry { details: details(february, 1), month: february, match_id: "missing" }
+  expect broken_by(state => state.entries.insert(Kind.fee.key("new"), stray)).contains("only joins")
+  expect broken_by(state => {
+    state.force_match(["free"])
+    state.set_holder(:fee, "jan", "new")
+  }).contains("only joins")
+
+  var reversed = sample()
+  reversed.force_reversal("jan", february)
+  expect broken_by(state => state.set_holder(:invoice, "jan", "jan"), from: reversed)
+    .contains("only joins")
+}
