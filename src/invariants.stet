@@ -44,9 +44,37 @@ pub spec fn State.honors_locks(self) -> Bool {
   }
 }
 
+// Whether that match had been reversed by the end of that month.
+pub spec fn State.is_reversed_by(self, id: Str, month: YearMonth) -> Bool {
+  @reversals.row(id) is some(reversal) and reversal.month <= month
+}
+
+// If two matches list the same entry, one was reversed by the month that the other is booked in.
+pub spec fn State.reuses_only_freed_entries(self) -> Bool {
+  every a: Text {
+    every b: Text {
+      if a != b and @matches.row(a) is some(first) and @matches.row(b) is some(second) {
+        @is_reversed_by(a, second.month)
+          or @is_reversed_by(b, first.month)
+          or share_nothing(first, second)
+      }
+    }
+  }
+}
+
+pub spec fn share_nothing(first: Match, second: Match) -> Bool {
+  every x in first.parts {
+    every y in second.parts { x.kind != y.kind or x.id != y.id }
+  }
+}
+
 // `State.rules` needs a line for each of these.
 pub spec fn State.is_sound(self) -> Bool {
-  @is_valid() and @has_no_strays() and @reverses_in_order() and @honors_locks()
+  @is_valid()
+    and @has_no_strays()
+    and @reverses_in_order()
+    and @honors_locks()
+    and @reuses_only_freed_entries()
 }
 
 pub proof fn new_state_is_sound() { claim State {}.is_sound() }
@@ -61,4 +89,22 @@ pub proof fn live_matches_share_nothing(state: State, a: Text, b: Text) {
       every y in second.parts { x.kind != y.kind or x.id != y.id }
     }
   }
+}
+
+pub spec fn State.was_live(self, id: Str, month: YearMonth) -> Bool {
+  @matches.row(id) is some(made) and made.month <= month and not @is_reversed_by(id, month)
+}
+
+// Nor was that ever so at the end of any month, which is how a report sees the books.
+pub proof fn no_month_has_an_entry_in_two_matches(
+  state: State,
+  month: YearMonth,
+  a: Text,
+  b: Text,
+) {
+  require state.is_sound(), a != b, state.was_live(a, month), state.was_live(b, month)
+
+  claim state.matches.row(a) is some(first)
+    and state.matches.row(b) is some(second)
+    and share_nothing(first, second)
 }

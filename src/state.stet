@@ -290,6 +290,7 @@ pub State is saved_state.Stored {
       proved require if before.is_valid() { after.is_valid() }
       proved require if before.is_sound() { after.has_no_strays() }
       proved require if before.is_sound() { after.reverses_in_order() }
+      proved require if before.is_sound() { after.reuses_only_freed_entries() }
       proved require if before.honors_locks() { after.honors_locks() }
     }
   }
