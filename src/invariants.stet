@@ -44,6 +44,23 @@ pub spec fn State.honors_locks(self) -> Bool {
   }
 }
 
+// No month is skipped, from the first one that's locked, and no statement line is closed without a
+// report.
+pub spec fn State.locks_have_no_gaps(self) -> Bool {
+  (every locked: YearMonth {
+    every month: YearMonth {
+      if @locks.row(locked) is not none and locked <= month {
+        @is_open(month) or @locks.row(month) is not none
+      }
+    }
+  })
+    and every id: Text {
+      if @entries.row(Kind.line.key(id)) is some(line) {
+        @is_open(line.month) or @locks.row(line.month) is not none
+      }
+    }
+}
+
 // Whether that match had been reversed by the end of that month.
 pub spec fn State.is_reversed_by(self, id: Str, month: YearMonth) -> Bool {
   @reversals.row(id) is some(reversal) and reversal.month <= month
@@ -74,6 +91,7 @@ pub spec fn State.is_sound(self) -> Bool {
     and @has_no_strays()
     and @reverses_in_order()
     and @honors_locks()
+    and @locks_have_no_gaps()
     and @reuses_only_freed_entries()
 }
 

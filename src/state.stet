@@ -71,6 +71,16 @@ pub fn State.booking_month(self, month: YearMonth) -> YearMonth {
 // The books begin with the month of the earliest statement line, and go on with no gaps. So a
 // mistyped month is refused, which matters since a lock can't be undone.
 pub fn State.next_to_lock(self) -> YearMonth? {
+  claim if @locks.size() > 0 {
+    result == @open_from
+  } else {
+    every id: Text {
+      if @entries.row(Kind.line.key(id)) is some(line) {
+        result is some(first) and first <= line.month
+      }
+    }
+  }
+
   if @locks.size() > 0 { return @open_from }
   @entries.all_by(it => it.line_month).limit(1).values().first()?.month
 }
@@ -291,6 +301,7 @@ pub State is saved_state.Stored {
       proved require if before.is_sound() { after.has_no_strays() }
       proved require if before.is_sound() { after.reverses_in_order() }
       proved require if before.is_sound() { after.reuses_only_freed_entries() }
+      proved require if before.is_sound() { after.locks_have_no_gaps() }
       proved require if before.honors_locks() { after.honors_locks() }
     }
   }
