@@ -113,6 +113,12 @@ pub spec fn State.was_live(self, id: Str, month: YearMonth) -> Bool {
   @matches.row(id) is some(made) and made.month <= month and not @is_reversed_by(id, month)
 }
 
+pub spec fn State.was_matched(self, key: EntryKey, month: YearMonth) -> Bool {
+  any id: Text {
+    @was_live(id, month) and @matches.row(id) is some(made) and matching.lists(made.parts, key)
+  }
+}
+
 // Nor was that ever so at the end of any month, which is how a report sees the books.
 pub proof fn no_month_has_an_entry_in_two_matches(
   state: State,

@@ -2,6 +2,7 @@
 import json { Json }
 import time { YearMonth }
 import ./entry { Details, Entry, EntryKey, Kind, Money }
+import ./matching { Part }
 import ./state { State }
 import ./views { MatchView, ReversalView }
 
@@ -44,19 +45,94 @@ fn by_date(take entries: List<Listed>) -> List<Listed> {
 
 fn total(entries: [Listed]) -> Money { entries.sum(entry => entry.amount) }
 
-// An entry was unmatched at the month's end if it still is, or if a later month has its match.
-fn unmatched_at_end(state: State, kind: Kind, month: YearMonth) -> List<Listed> {
-  var keys: List<EntryKey> = state.entries.all_with_key(it => it.unmatched, kind.name).keys()
-  for row in state.matches.all_by(it => it.month).after(month) {
-    for part in row.value().parts {
-      if part.kind == kind { keys.push(part.key()) }
+// An entry was unmatched at an open month's end if it still is, or if a later month has its match.
+fn free_keys_at_end(state: State, kind: Kind, month: YearMonth) -> List<EntryKey> {
+  claim if state.is_sound() and state.is_open(month) {
+    every key: EntryKey {
+      result.has(key)
+        == (key.0 == kind.name
+          and state.entries.row(key) is not none
+          and not state.was_matched(key, month))
     }
   }
 
-  by_date(keys.filter_map(key => {
+  still_free = state.entries.all_with_key(it => it.unmatched, kind.name).keys()
+  prove every key: EntryKey {
+    still_free.has(key)
+      == (key.0 == kind.name and state.entries.row(key) is some(entry) and entry.match_id is none)
+  }
+
+  still_free + keys_matched_after(state, kind, month)
+}
+
+fn keys_matched_after(state: State, kind: Kind, month: YearMonth) -> List<EntryKey> {
+  claim every key in result { key.0 == kind.name and is_matched_after(state, key, month) }
+  claim every id: Text {
+    if state.matches.row(id) is some(made) and made.month > month {
+      has_parts(result, made.parts, kind)
+    }
+  }
+
+  later = state.matches.all_by(it => it.month).after(month).to_list()
+  prove every row in later { state.matches.row(row.0) == row.1 }
+  prove every row in later { row.1.month > month }
+  prove every id: Text {
+    if state.matches.row(id) is some(made) and made.month > month { later.has((id, made)) }
+  }
+
+  later.flat_map(row => keys_of(row.1.parts, kind))
+}
+
+fn keys_of(parts: [Part], kind: Kind) -> List<EntryKey> {
+  claim has_parts(result, parts, kind)
+  claim every key in result { key.0 == kind.name and matching.lists(parts, key) }
+
+  parts.filter_map(part => if part.kind == kind { part.key() } else { none })
+}
+
+spec fn has_parts(keys: [EntryKey], parts: [Part], kind: Kind) -> Bool {
+  every part in parts {
+    if part.kind == kind { keys.has(part.key()) }
+  }
+}
+
+spec fn is_matched_after(state: State, key: EntryKey, month: YearMonth) -> Bool {
+  any id: Text {
+    state.matches.row(id) is some(made) and made.month > month and matching.lists(made.parts, key)
+  }
+}
+
+fn unmatched_at_end(state: State, kind: Kind, month: YearMonth) -> List<Listed> {
+  claim if state.is_sound() and state.is_open(month) { lists_unmatched(result, state, kind, month) }
+
+  by_date(free_keys_at_end(state, kind, month).filter_map(key => {
     entry = state.entries.get(key) else panic("an entry in a live match can't be deleted")
     if entry.month <= month { listed(key.1, entry) } else { none }
   }))
+}
+
+spec fn shows(item: Listed, entry: Entry) -> Bool {
+  item.month == entry.month
+    and item.date == entry.details.date
+    and item.amount == entry.details.amount
+    and item.description == entry.details.description
+}
+
+// The list has all the entries that were booked by then and in no live match, and no others.
+spec fn lists_unmatched(items: [Listed], state: State, kind: Kind, month: YearMonth) -> Bool {
+  (every item in items {
+    state.entries.row(kind.key(item.id)) is some(entry)
+      and shows(item, entry)
+      and entry.month <= month
+      and not state.was_matched(kind.key(item.id), month)
+  })
+    and every id: Text {
+      if state.entries.row(kind.key(id)) is some(entry)
+          and entry.month <= month
+          and not state.was_matched(kind.key(id), month) {
+        any item in items { item.id == id }
+      }
+    }
 }
 
 // Returns none for a month from before the books began.
