@@ -4,7 +4,7 @@ import time { YearMonth }
 import ./entry { Details, Entry, EntryKey, Kind, Money }
 import ./matching { Part }
 import ./state { State }
-import ./views { MatchView, ReversalView }
+import ./views { MatchView, PartView, ReversalView }
 
 // This leaves out the entry's match, which may belong to another month.
 data Listed { id: Text, date: time.Date, month: YearMonth, amount: Money, description: Text }
@@ -135,6 +135,96 @@ spec fn lists_unmatched(items: [Listed], state: State, kind: Kind, month: YearMo
     }
 }
 
+fn lines_in(state: State, month: YearMonth) -> List<Listed> {
+  claim lists_lines(result, state, month)
+
+  var lines = List<Listed>()
+  for row in state.entries.all_with_key(it => it.line_month, month) {
+    invariant every item in lines {
+      state.entries.row(Kind.line.key(item.id)) is some(line)
+        and line.month == month
+        and shows(item, line)
+    }
+
+    invariant every id: Text {
+      if state.entries.row(Kind.line.key(id))?.month == month {
+        _rest.rows_left().has(Kind.line.key(id)) or any item in lines { item.id == id }
+      }
+    }
+
+    lines.push(listed(row.key().1, row.value()))
+  }
+
+  by_date(lines)
+}
+
+spec fn lists_lines(items: [Listed], state: State, month: YearMonth) -> Bool {
+  (every item in items {
+    state.entries.row(Kind.line.key(item.id)) is some(line)
+      and line.month == month
+      and shows(item, line)
+  })
+    and every id: Text {
+      if state.entries.row(Kind.line.key(id))?.month == month {
+        any item in items { item.id == id }
+      }
+    }
+}
+
+fn matches_in(state: State, month: YearMonth) -> List<MatchView> {
+  claim lists_matches(result, state, month)
+
+  var matches = List<MatchView>()
+  for row in state.matches.all_with_key(it => it.month, month) {
+    invariant every item in matches {
+      state.matches.row(item.id) is some(made) and made.month == month and item.shows(made)
+    }
+
+    invariant every id: Text {
+      if state.matches.row(id)?.month == month {
+        _rest.rows_left().has(id) or any item in matches { item.id == id }
+      }
+    }
+
+    matches.push(views.of_match(state, row.key(), row.value()))
+  }
+
+  matches
+}
+
+spec fn lists_matches(items: [MatchView], state: State, month: YearMonth) -> Bool {
+  (every item in items {
+    state.matches.row(item.id) is some(made) and made.month == month and item.shows(made)
+  })
+    and every id: Text {
+      if state.matches.row(id)?.month == month {
+        any item in items { item.id == id }
+      }
+    }
+}
+
+fn reversals_in(state: State, month: YearMonth) -> List<ReversalView> {
+  claim lists_reversals(result, state, month)
+
+  state.reversals
+    .all_with_key(it => it.month, month)
+    .to_list()
+    .map(((id, reversal)) => views.of_reversal(state, id, reversal))
+}
+
+spec fn lists_reversals(items: [ReversalView], state: State, month: YearMonth) -> Bool {
+  (every item in items {
+    state.reversals.row(item.reverses.id) is some(reversal)
+      and reversal.month == month
+      and item.shows(state, reversal)
+  })
+    and every id: Text {
+      if state.reversals.row(id)?.month == month {
+        any item in items { item.reverses.id == id }
+      }
+    }
+}
+
 // Returns none for a month from before the books began.
 pub fn text(state: State, month: YearMonth) -> Text? {
   claim if state.locks.row(month) is some(lock) { result == lock.report }
@@ -150,18 +240,37 @@ pub fn has_heading(report: Str, month: YearMonth) -> Bool {
 // This is only right for an open month, since a locked month's matches may have been reversed.
 pub fn of_open_month(state: State, month: YearMonth) -> Text {
   require state.is_open(month)
+  claim json.spells(result, contents(state, month))
 
-  lines = by_date(
-    state.entries
-      .all_with_key(it => it.line_month, month)
-      .map(row => listed(row.key().1, row.value()))
-  )
-  matches = state.matches
-    .all_with_key(it => it.month, month)
-    .map(row => views.of_match(state, row.key(), row.value()))
-  reversals = state.reversals
-    .all_with_key(it => it.month, month)
-    .map(row => views.of_reversal(state, row.key(), row.value()))
+  json.encode(contents(state, month))
+}
+
+fn contents(state: State, month: YearMonth) -> Report {
+  claim result.month == month
+  claim lists_lines(result.lines, state, month)
+  claim lists_matches(result.matches, state, month)
+  claim lists_reversals(result.reversals, state, month)
+  claim if state.is_sound() and state.is_open(month) {
+    lists_unmatched(result.unmatched.lines, state, :line, month)
+      and lists_unmatched(result.unmatched.invoices, state, :invoice, month)
+      and lists_unmatched(result.unmatched.fees, state, :fee, month)
+  }
+
+  // The harm that must never happen: a report explains money twice with one entry.
+  claim if state.is_sound() and state.is_open(month) {
+    every a in result.matches {
+      every b in result.matches {
+        a.id == b.id
+          or (a.line.id != b.line.id
+            and are_apart(a.invoices, b.invoices)
+            and are_apart(a.fees, b.fees))
+      }
+    }
+  }
+
+  lines = lines_in(state, month)
+  matches = matches_in(state, month)
+  reversals = reversals_in(state, month)
   unmatched = Unmatched {
     lines: unmatched_at_end(state, :line, month),
     invoices: unmatched_at_end(state, :invoice, month),
@@ -177,5 +286,11 @@ pub fn of_open_month(state: State, month: YearMonth) -> Text {
     unmatched_fees: total(unmatched.fees),
   }
 
-  json.encode(Report { month, totals, unmatched, lines, matches, reversals })
+  Report { month, totals, unmatched, lines, matches, reversals }
+}
+
+spec fn are_apart(first: [PartView], second: [PartView]) -> Bool {
+  every x in first {
+    every y in second { x.id != y.id }
+  }
 }

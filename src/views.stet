@@ -44,7 +44,31 @@ pub data MatchView {
 
 pub MatchView is Json
 
+spec fn shows_parts(items: [PartView], made: Match, kind: Kind) -> Bool {
+  (every item in items {
+    any part in made.parts {
+      part.kind == kind and part.id == item.id and part.amount == item.amount
+    }
+  })
+    and every part in made.parts {
+      if part.kind == kind {
+        any item in items { item.id == part.id }
+      }
+    }
+}
+
+pub spec fn MatchView.shows(self, made: Match) -> Bool {
+  @month == made.month
+    and @by == made.by
+    and @at == made.at
+    and shows_parts([@line], made, :line)
+    and shows_parts(@invoices, made, :invoice)
+    and shows_parts(@fees, made, :fee)
+}
+
 pub fn of_match(state: State, id: Str, made: Match) -> MatchView {
+  claim result.id == id and result.shows(made)
+
   [line] = parts_of(made, :line) else panic("a saved match has one line")
   (invoices, fees) = (parts_of(made, :invoice), parts_of(made, :fee))
   reversed_in = state.reversals.get(id)?.month
@@ -52,6 +76,8 @@ pub fn of_match(state: State, id: Str, made: Match) -> MatchView {
 }
 
 fn parts_of(made: Match, kind: Kind) -> List<PartView> {
+  claim shows_parts(result, made, kind)
+
   made.parts
     .filter(part => part.kind == kind)
     .map(part => PartView { id: part.id, amount: part.amount })
@@ -67,7 +93,18 @@ pub data ReversalView {
 
 pub ReversalView is Json
 
+pub spec fn ReversalView.shows(self, state: State, reversal: Reversal) -> Bool {
+  @month == reversal.month
+    and @reason == reversal.reason
+    and @by == reversal.by
+    and @at == reversal.at
+    and state.matches.row(@reverses.id) is some(original)
+    and @reverses.shows(original)
+}
+
 pub fn of_reversal(state: State, match_id: Str, reversal: Reversal) -> ReversalView {
+  claim result.reverses.id == match_id and result.shows(state, reversal)
+
   original =
     state.matches.get(match_id) else panic("a reversed match is locked, so it's still there")
   Reversal { month, reason, by, at } = reversal
