@@ -35,6 +35,12 @@ fn version_of(report: Str) -> http.Version {
 }
 
 fn show_report(_: SignedIn<Text>, request: Request, month: YearMonth) -> Response {
+  claim if succeeds {
+    result.status == 200 and any reports.text(_, asked) returned some(text) {
+      asked == month and result.bytes() == text.bytes
+    }
+  }
+
   (report, version) = database.read(request, state => {
     text = error.found(reports.text(state, month))
     (text, version_of(text))
