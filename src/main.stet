@@ -14,6 +14,11 @@ import ./month_routes
 import ./state { database }
 import ./statements
 
+// No route runs for a stranger, except the health check.
+claim before http.Router.adds(_, route, _) {
+  route.entry is :credential | :staff or route.text == "GET /healthz"
+}
+
 fn add_routes(edit router: http.Router<Text>) {
   entry_routes.add_routes(edit router)
   statements.add_routes(edit router)

@@ -3,6 +3,7 @@ import tasks
 import server/access_test { Customer }
 import server/request_search
 import server/scenarios { Reply, anonymous, kill, start }
+import server/two_worlds
 import ./desk {
   add_match, entry_json, is_refused, january_match, lock, person, record, record_january, report,
   try_lock, with_server,
@@ -16,6 +17,47 @@ test "only a listed token signs in" {
     expect anonymous().post("/lines", line).status() == 401
     expect person("mallory").post("/lines", line).status() == 401
     expect person(each("olga", "ann", "bo")).post("/lines", line).status() == 201
+  })
+}
+
+test "a token that's nearly right gets the same refusal as any other" {
+  with_server(() => {
+    unknown = person("mallory").get("/months")
+    token = "olga-0123456789abcdef"
+    for guess in [
+      "olga",
+      "olga:{token}",
+      token[..token.size - 1],
+      "{token}0",
+      token.upper_ascii(),
+    ] {
+      reply = anonymous().with_header("authorization", "Bearer {guess}").get("/months")
+      expect reply.status() == 401 and reply.body == unknown.body
+    }
+  })
+}
+
+test "with no list of bookkeepers, only owners sign in" {
+  scenarios.run(main, settings: ["OWNER_TOKENS=olga:olga-0123456789abcdef"], () => {
+    expect person("olga").get("/months").status() == 200
+    expect person("ann").get("/months").status() == 401
+    expect anonymous().with_header("authorization", "Bearer ").get("/months").status() == 401
+  })
+}
+
+test "no reply to a stranger depends on what's in the books" {
+  set_time_limit(120s)
+  two_worlds.run(with_server, worlds => {
+    _ = worlds.secretly(owner: person("olga"), outsiders: [anonymous(), person("mallory")], () => {
+      record_january()
+      close_and_correct()[2]
+    })
+
+    for stranger in [anonymous(), person("mallory")] {
+      _ = stranger.post("/statements", "id,date,amount\nL1,2027-01-15,1", :text)
+    }
+
+    worlds.also_get(["/healthz", "/lines/L1", "/months/2027-01/report"])
   })
 }
 
