@@ -10,6 +10,13 @@ import ./reports
 import ./state { has_ended, Lock, State }
 
 pub fn add_entry(edit state: State, key: EntryKey, details: Details) -> Entry {
+  claim succeeds == ((old state).entries.row(key) is none)
+  claim if succeeds {
+    state.entries.row(key) == result and result.details == details
+  }
+
+  claim state.entries.differs_only_at((old state).entries, key)
+
   if state.entries.has(key) { fail error.conflict("That id is in use.", code: "id_taken") }
   entry = Entry { details, month: state.booking_month(details.date.year_month()) }
   state.entries.insert(key, entry)
@@ -17,6 +24,13 @@ pub fn add_entry(edit state: State, key: EntryKey, details: Details) -> Entry {
 }
 
 pub fn delete_entry(edit state: State, key: EntryKey) {
+  claim succeeds
+    == ((old state).entries.row(key) is some(known)
+      and known.month >= old state.open_from
+      and known.match_id is none)
+  claim if succeeds { state.entries.row(key) is none }
+  claim state.entries.differs_only_at((old state).entries, key)
+
   entry = error.found(state.entries.get(key))
   if not state.is_open(entry.month) { fail error.conflict("Its month is locked.", code: "locked") }
   if entry.match_id is not none {
@@ -42,14 +56,53 @@ spec fn are_parts_for(state: State, parts: [Part], picks: [Pick]) -> Bool {
   }
 }
 
+spec fn Pick.key(self) -> EntryKey { @kind.key(@id) }
+
+spec fn are_free(state: State, picks: [Pick]) -> Bool {
+  every i in 0..picks.size {
+    state.entries.row(picks[i].key()) is some(entry)
+      and entry.match_id is none
+      and every j in 0..i { picks[j].key() != picks[i].key() }
+  }
+}
+
+// What the picks of one kind come to, at the amounts that are in the books.
+spec fn cents(state: State, picks: [Pick], kind: Kind) -> Int {
+  picks.sum(pick => if pick.kind == kind {
+    state.entries.row(pick.key())?.details.amount.units else 0
+  } else {
+    0
+  })
+}
+
+proof fn parts_add_up(state: State, parts: [Part], picks: [Pick], kind: Kind) {
+  require are_parts_for(state, parts, picks)
+  claim matching.cents(parts, kind) == cents(state, picks, kind)
+
+  if parts.size > 0 {
+    parts_add_up(state, parts[..parts.size - 1], picks[..picks.size - 1], kind)
+  }
+}
+
+spec fn can_match(state: State, picks: [Pick]) -> Bool {
+  are_free(state, picks)
+    and cents(state, picks, :invoice) - cents(state, picks, :fee) == cents(state, picks, :line)
+}
+
 // Looks up the picks, and fails unless they all exist, differ and are free.
 fn free_parts(state: State, picks: [Pick]) -> List<Part> {
+  claim succeeds == are_free(state, picks)
   claim if succeeds {
     are_parts_for(state, result, picks) and matching.has_no_repeats(result)
   }
 
   var parts = List<Part>(), seen = Set<EntryKey>()
-  for pick in picks {
+  for at, pick in picks {
+    invariant are_free(state, picks[..at])
+    invariant every key: EntryKey {
+      seen.has(key) == any i in 0..at { picks[i].key() == key }
+    }
+
     invariant every part in parts { seen.has(part.key()) }
 
     key = pick.kind.key(pick.id)
@@ -70,10 +123,28 @@ fn free_parts(state: State, picks: [Pick]) -> List<Part> {
   parts
 }
 
+fn with_line(line_id: Str, items: [Pick]) -> List<Pick> {
+  claim result.size == items.size + 1
+    and result[0].key() == Kind.line.key(line_id)
+    and result[1..] == items
+
+  [Pick { kind: :line, id: line_id, field: "line" }] + items
+}
+
 pub fn add_match(edit state: State, tx: Tx, id: Str, line_id: Str, items: [Pick]) -> Match {
   require items.all(item => item.kind is not :line)
+  claim succeeds == can_match(old state, with_line(line_id, items))
+  claim if succeeds {
+    state.matches.row(id) == result
+      and are_parts_for(old state, result.parts, with_line(line_id, items))
+  }
 
-  parts = free_parts(state, [Pick { kind: :line, id: line_id, field: "line" }] + items)
+  picks = with_line(line_id, items)
+  parts = free_parts(state, picks)
+  prove every kind: Kind { matching.cents(parts, kind) == cents(state, picks, kind) } by {
+    parts_add_up(state, parts, picks, kind)
+  }
+
   if not matching.is_balanced(parts) {
     (net, due) = (matching.net(parts), matching.total(parts, :line))
     fail error.new(422, "The items come to {net}, but the line is {due}.", code: "unbalanced")
@@ -99,6 +170,11 @@ pub fn add_match(edit state: State, tx: Tx, id: Str, line_id: Str, items: [Pick]
 }
 
 pub fn undo_match(edit state: State, id: Str) {
+  claim succeeds
+    == ((old state).matches.row(id) is some(made) and made.month >= old state.open_from)
+  claim if succeeds { state.matches.row(id) is none }
+  claim state.matches.differs_only_at((old state).matches, id)
+
   undone = error.found(state.matches.get(id))
   if not state.is_open(undone.month) {
     fail error.conflict("Its month is locked, so it takes a reversal.", code: "locked")
@@ -111,6 +187,14 @@ pub fn undo_match(edit state: State, id: Str) {
 // The reversal is booked in the earliest open month. Every later match is booked there or after it,
 // so no report can show an item in its old match and a new one at once.
 pub fn reverse_match(edit state: State, tx: Tx, id: Str, reason: Description) -> Reversal {
+  claim succeeds
+    == ((old state).matches.row(id) is some(made)
+      and made.month < old state.open_from
+      and (old state).reversals.row(id) is none)
+  claim if succeeds {
+    state.reversals.row(id) == result and result.reason == reason
+  }
+
   claim if succeeds {
     state.matches.row(id) is some(reversed)
       and reversed.month < result.month
@@ -142,6 +226,11 @@ fn release(edit state: State, match_id: Str, parts: [Part]) {
 }
 
 pub fn lock_month(edit state: State, tx: Tx, month: YearMonth) -> Lock {
+  claim succeeds
+    == (tx.role >= access.owner_role
+      and month >= old state.open_from
+      and has_ended(month, tx.now)
+      and (old state).next_to_lock() == month)
   claim if succeeds {
     state.locks.row(month) == result and not state.is_open(month)
   }

@@ -20,7 +20,7 @@ pub fn total(parts: [Part], kind: Kind) -> Money {
 // What the invoices come to, less the fees.
 pub fn net(parts: [Part]) -> Money { total(parts, :invoice) - total(parts, :fee) }
 
-spec fn cents(parts: [Part], kind: Kind) -> Int {
+pub spec fn cents(parts: [Part], kind: Kind) -> Int {
   parts.filter(part => part.kind == kind).sum(part => part.amount.units)
 }
 

@@ -81,6 +81,10 @@ pub fn State.next_to_lock(self) -> YearMonth? {
     }
   }
 
+  claim if @locks.size() == 0 and result is some(first) {
+    any id: Text { @entries.row(Kind.line.key(id))?.month == first }
+  }
+
   if @locks.size() > 0 { return @open_from }
   @entries.all_by(it => it.line_month).limit(1).values().first()?.month
 }
