@@ -220,3 +220,54 @@ test "an entry can't name a match that's missing, reversed or not its own" {
   expect broken_by(state => state.set_holder(:invoice, "jan", "jan"), from: reversed)
     .contains("only joins")
 }
+
+test "a match has exactly one line" {
+  line = Part { kind: :line, id: "free", amount: 0 }
+  parts: List<Part> = each([], [line, Part { ..line, id: "feb" }])
+  made = Match { parts, month: february, by: "someone", at: now() }
+  expect broken_by(state => state.matches.insert("new", made)).contains("has one line")
+}
+
+test "an entry keeps its date and its description, and stays in its live match" {
+  expect broken_by(state => {
+    _ = state.entries.update(Kind.fee.key("jan"), entry => {
+      entry.details = each(
+        Details { ..entry.details, date: january.last_day() },
+        Details { ..entry.details, description: "edited" },
+      )
+    })
+  }).contains("never overwritten")
+
+  expect broken_by(
+    state => state.set_holder(each(Kind.line, Kind.invoice), each("jan", "feb"), none)
+  ).contains("taken from a live match")
+}
+
+test "a reversal can't be edited, or be of a match that doesn't exist" {
+  var reversed = sample()
+  reversed.force_reversal("jan", february)
+  expect broken_by(state => {
+    _ = state.reversals.update("jan", reversal => { reversal.reason = "edited" })
+  }, from: reversed).contains("a reversal is final")
+
+  expect broken_by(state => state.force_reversal("free", february)).contains("a reversal is final")
+}
+
+test "a lock can't change its own month on the way, or leave it open" {
+  expect broken_by(state => {
+    state.force_lock(february)
+    state.entries.remove(Kind.invoice.key("free"))
+  }).contains("no entry")
+
+  expect broken_by(state => {
+    books.undo_match(edit state, "feb") catch _ { panic("February is open") }
+    state.force_lock(february)
+  }).contains("never change")
+
+  for (role, rule) in [(access.owner_role, "has ended"), (access.bookkeeper_role, "an owner")] {
+    expect broken_by(state => {
+      state.force_lock(february)
+      state.open_from = february
+    }, role).contains(rule)
+  }
+}
