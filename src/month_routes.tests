@@ -117,6 +117,45 @@ test "If-Match refuses a lock if the report has changed since it was reviewed" {
   })
 }
 
+test "If-Match notices a change that leaves the report's totals and its size alone" {
+  with_server(() => {
+    record_january()
+    _ = add_match(january_match)
+    record("/lines", "L2", "2027-01-20", "40")
+    stale = person("olga").with_header("if-match", report("2027-01").header("etag"))
+    expect person("bo").delete("/lines/L2").status() == 204
+    record("/lines", "L2", "2027-01-21", "40")
+    expect is_refused(stale.post("/months/2027-01/lock", ""), 412, "report_changed")
+    expect person("olga").get("/months").int_at("locked.size") == 0
+  })
+}
+
+test "a lock with If-Match that races with a match saves what was reviewed, or nothing" {
+  with_server(() => {
+    record_january()
+    reviewed = report("2027-01")
+    olga = person("olga").with_header("if-match", reviewed.header("etag"))
+    (_, locked) = simulate(only: [], () => {
+      tasks.all(() => add_match(january_match), () => olga.post("/months/2027-01/lock", ""))
+    })
+
+    is_as_reviewed = report("2027-01").body == reviewed.body
+    expect locked.status() == if is_as_reviewed { 201 } else { 412 }
+  })
+}
+
+test "when an undo races with a lock, the match is in the report just if the undo was refused" {
+  with_server(() => {
+    record_january()
+    id = add_match(january_match)
+    (undone, _) = simulate(only: [], () => {
+      tasks.all(() => person("bo").delete("/matches/{id}"), () => lock("2027-01"))
+    })
+
+    expect undone.status() == if report("2027-01").contains(id) { 409 } else { 204 }
+  })
+}
+
 test "a match that races with a lock is in exactly one month's report" {
   with_server(() => {
     record_january()

@@ -26,6 +26,27 @@ test "statements that overlap record each line once" {
   })
 }
 
+test "a row is skipped only if its date and its description are the same too" {
+  with_server(() => {
+    ann = person("ann")
+    file = "id,date,amount,description\nL1,2027-01-05,10,Rent"
+    expect ann.post("/statements", file, :text).int_at("added") == 1
+    for other in [file.replace("-05", "-06"), file.replace("Rent", "Tax")] {
+      expect is_refused(ann.post("/statements", other, :text), 409, "id_taken")
+    }
+  })
+}
+
+test "a late statement skips the locked lines, and books the rest in the earliest open month" {
+  with_server(() => {
+    expect upload("L1,2027-01-05,10").status() == 200
+    desk.lock("2027-01")
+    expect upload("L1,2027-01-05,10\nL2,2027-01-06,20").body == `{"added":1,"already_there":1}`
+    expect person("bo").get("/lines/L1").text_at("month") == "2027-01"
+    expect person("bo").get("/lines/L2").text_at("month") == "2027-02"
+  })
+}
+
 test "a statement with a bad row adds nothing" {
   with_server(() => {
     expect upload("L1,2027-01-05,10").status() == 200

@@ -72,6 +72,7 @@ def add_largest_match(pool):
     return json.loads(expect(201, "POST", "/matches", compact({"line": "payout", "invoices": ids})))["id"]
 
 
+os.umask(0o022)
 server = start()
 try:
     with ThreadPoolExecutor(32) as threads:
@@ -92,5 +93,10 @@ try:
 
     server.terminate()
     assert server.wait(30) == 0
+
+    saved = [os.path.join(folder, name) for folder, _, names in os.walk(os.environ.get("DATA", "data")) for name in names]
+    assert saved and all(os.stat(path).st_mode & 0o077 == 0 for path in saved), "others can read the books"
+    with open("server.log") as log:
+        assert "0123456789abcdef" not in log.read(), "a token is in the log"
 finally:
     server.kill()
