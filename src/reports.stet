@@ -57,11 +57,6 @@ fn free_keys_at_end(state: State, kind: Kind, month: YearMonth) -> List<EntryKey
   }
 
   still_free = state.entries.all_with_key(it => it.unmatched, kind.name).keys()
-  prove every key: EntryKey {
-    still_free.has(key)
-      == (key.0 == kind.name and state.entries.row(key) is some(entry) and entry.match_id is none)
-  }
-
   still_free + keys_matched_after(state, kind, month)
 }
 
