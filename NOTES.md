@@ -12,12 +12,15 @@
 
 ## Rules that must always hold
 1. A match's invoices, less its fees, come to its statement line's amount, to the cent.
-2. No line, invoice or fee is in two live matches, even if two people claim it at once.
+2. No line, invoice or fee is in two live matches, even if two people claim it at once. Nor
+   does any month's report show it in two, and it never names a match that doesn't hold it.
 3. A locked month's report reads the same forever, and nothing is booked in that month or taken out.
+   A month is closed only by a lock, which saves its report as it read then.
 4. A locked match is cancelled only by a reversal, once, in a later open month. That frees its line
    and its items.
 5. Only an owner locks a month, and nobody sees or changes the books without a token.
 6. Nothing that the desk has acknowledged is lost, and a retry doesn't record it twice.
+7. A match, a reversal or a lock says who made it, and when.
 
 ## Other rules
 - Owners can do all that bookkeepers can, and anyone signed in may undo or reverse anyone's match.

@@ -59,25 +59,61 @@ This matches a deposit to two invoices less a fee, locks the month, and then rev
 
 ## What's proved
 
-These are proved for every route, and are also checked before each change is saved. The proofs trust
-the store, and the role that sign-in gives.
+The proofs trust the store, the HTTP and JSON libraries, the clock, and the name and role that
+sign-in gives. They say nothing about a request that panics or runs out of time or memory.
+
+**These hold for every route, and are also checked before each change is saved.**
 
 - A saved match has one line, counts nothing twice, and its invoices less its fees equal that line
   to the cent, at the amounts that were recorded.
-- No line, invoice or fee is in two live matches.
+- No line, invoice or fee is in two live matches, and it only ever names a live match that lists it.
 - The report that's saved with a lock is never changed or removed, and a locked month never reopens.
   No entry or match is added to it, altered or removed, though its entries can still be matched and
   freed.
-- A reversal cancels a locked match, once, in a later open month, and is never changed or removed.
-  The match then holds none of its entries.
-- Only an owner's request locks a month.
+- Only a lock closes a month, and only an owner's request makes one. Months lock one at a time, in
+  order from that of the earliest statement line, and only after they end.
+- A reversal cancels a locked match, once, in the earliest open month, and is never changed or
+  removed. The match then holds none of its entries.
+- An entry is booked in its date's month, and a match in its line's, or in the earliest open month
+  if that one is closed.
+- A match, a reversal or a lock is saved with the name of whoever made it, and the time.
+
+**These hold for every route too, but aren't checked as the server runs.**
+
+- A lock saves that month's own report, as it read just before. Only the report's heading is checked
+  at run time, since making it twice would slow down a lock.
+- At the end of any month, past or future, no entry is in two live matches.
+- No month is skipped after the first lock, and every statement line in a closed month is in a month
+  that has a saved report.
+- Every route but `GET /healthz` needs a token.
+
+**Reports.**
+
+- An open month's report lists all the lines, matches and reversals that are booked in it, and no
+  others. Its unmatched lists have all the entries that were booked by its end and were then in no
+  live match, and no others. No entry is in two of its matches.
+- Each of those is shown with its saved amounts, dates, month, description or reason, and who made
+  it and when. The totals, the order, `reversed_in`, and that no row is repeated are only tested.
+- For a locked month, the text is the saved one, and the report route replies with it unchanged.
+  That the route looks in the latest books is only tested.
+
+**Good requests are accepted.** Recording or deleting an entry, making, undoing or reversing a
+match, and locking a month are each refused by the books only for these reasons: an id is taken or
+unknown, an entry is matched or listed twice, the match doesn't net or is already reversed, its month
+is locked or has to be, or the lock isn't an owner's, or is early or out of turn. An entry, a match
+or a reversal is saved with just the details, entries or reason that were given. These proofs start
+after the route has read the request, and stop before If-Match and the store's limits.
+
+What's proved of the books as a whole is true of empty books, and is kept by every change. Nothing
+checks it of the data that's loaded at startup.
 
 ## What's only tested
 
-- That a good request is accepted, that a match has the entries that were asked for, and that
-  reports have the right contents. These are compared with a plain model, on random histories.
-- That the report route sends a locked month's saved report, and that it's the one that was reviewed.
-- Sign-in, CSV import, and that months lock in order and only after they end.
+- How the routes read requests, and every reply but a report's lists. On random histories with power
+  cuts, the server's replies and whole reports are compared with a plain model, byte for byte. Of a
+  refusal, the model only knows that there is one.
+- Sign-in, and that no reply to a stranger depends on what's in the books.
+- CSV import, paging, the limits on sizes, and that If-Match locks only what was reviewed.
 - That nothing acknowledged is lost or doubled, under simulated races, crashes, power cuts and full
   disks, and with a race and a kill on the built server.
 
