@@ -69,3 +69,11 @@ test "a file that isn't a statement is refused" {
     expect person("ann").call_with_bytes("POST", "/statements", [0xff]).status() == 400
   })
 }
+
+// This is what `curl -d @file` sends.
+test "a statement that has lost its line breaks is refused" {
+  with_server(() => {
+    file = "id,date,amount,descriptionL1,2027-01-05,10,RentL2,2027-01-06,20,Tax"
+    expect person("ann").post("/statements", file, :text).status() == 400
+  })
+}
