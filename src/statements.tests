@@ -1,3 +1,5 @@
+import csv
+import random
 import server/scenarios { Reply }
 import ./desk { is_refused, person, with_server }
 
@@ -75,5 +77,64 @@ test "a statement that has lost its line breaks is refused" {
   with_server(() => {
     file = "id,date,amount,descriptionL1,2027-01-05,10,RentL2,2027-01-06,20,Tax"
     expect person("ann").post("/statements", file, :text).status() == 400
+  })
+}
+
+// The rest of the tests draw their statements.
+
+data Row { id: Text, date: Text, amount: Text, description: Text }
+
+fn draw_rows(edit rng: random.Rng) -> List<Row> {
+  List.filled_by(1 + rng.below(3), at => Row {
+    id: "L{at}",
+    date: "2027-01-{10 + rng.below(19)}",
+    amount: "{rng.below(200) - 100}.{10 + rng.below(90)}",
+    description: "note {rng.below(100)}",
+  })
+}
+
+fn Row.cell(self, column: Str) -> Text {
+  match column {
+    "id" => @id
+    "date" => @date
+    "amount" => @amount
+    "description" => @description
+    else => "other {@id}"
+  }
+}
+
+// Writes the four columns and the others, in any order.
+fn draw_file(edit rng: random.Rng, rows: [Row], others: [Text] = []) -> Text {
+  var columns: List<Text> = ["id", "date", "amount", "description"]
+  columns.extend(others)
+  rng.shuffle(edit columns)
+  var file = csv.Writer.for_programs(',', line_ending: :lf)
+  file.write_row(columns)
+  for row in rows { file.write_row(columns.map(column => row.cell(column))) }
+  file.take_text()
+}
+
+fn lines_in_books() -> List<Row> {
+  page = person("bo").get("/lines")
+  List.filled_by(page.int_at("items.size"), at => Row {
+    id: page.text_at("items.{at}.id"),
+    date: page.text_at("items.{at}.date"),
+    amount: page.json_at("items.{at}.amount"),
+    description: page.text_at("items.{at}.description"),
+  })
+}
+
+test "whatever became of its line breaks, a statement that's accepted is in the books" (seed: u16) {
+  with_server(() => {
+    var rng = random.new(seed)
+    rows = draw_rows(edit rng)
+    ending = ["\n", "\r\n", "\r", "", " ", `\n`][rng.below(6)]
+    file = draw_file(edit rng, rows, ["balance"]).replace("\n", ending) + ["", "\n"][rng.below(2)]
+    reply = person("ann").post("/statements", file, :text)
+    if ending.contains("\n") {
+      expect reply.status() == 200 and lines_in_books() == rows
+    } else {
+      expect reply.status() == 400 and lines_in_books().is_empty()
+    }
   })
 }
