@@ -48,6 +48,11 @@ fn read_lines(text: Str) -> List<StatementLine> {
     lines.push(StatementLine { row, line })
   }
 
+  // A file that has lost its line breaks reads as one long header.
+  if lines.is_empty() {
+    fail error.bad_request("There are no rows under the header. Are the line breaks missing?")
+  }
+
   lines
 }
 
