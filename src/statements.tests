@@ -39,6 +39,16 @@ test "a row is skipped only if its date and its description are the same too" {
   })
 }
 
+test "a row is skipped if its line was recorded by hand, with the bank's padding" {
+  with_server(() => {
+    ann = person("ann")
+    line = `{"id":"L1","date":"2027-01-05","amount":10,"description":"RENT   "}`
+    expect ann.post("/lines", line).status() == 201
+    file = "id,date,amount,description\nL1,2027-01-05,10,RENT   \nL2,2027-01-06,20,TAX    "
+    expect ann.post("/statements", file, :text).body == `{"added":1,"already_there":1}`
+  })
+}
+
 test "a late statement skips the locked lines, and books the rest in the earliest open month" {
   with_server(() => {
     expect upload("L1,2027-01-05,10").status() == 200
