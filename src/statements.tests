@@ -1,4 +1,5 @@
 import csv
+import json
 import random
 import server/scenarios { Reply }
 import ./desk { is_refused, person, with_server }
@@ -146,5 +147,44 @@ test "whatever became of its line breaks, a statement that's accepted is in the 
     } else {
       expect reply.status() == 400 and lines_in_books().is_empty()
     }
+  })
+}
+
+fn draw_text(edit rng: random.Rng, pieces: [Str]) -> Text {
+  List.filled_by(rng.below(4), _ => "{pieces[rng.below(pieces.size)]}").join("")
+}
+
+fn add_by_hand(row: Row) {
+  body = desk.entry_json(row.id, row.date, row.amount).trim_suffix("}")
+    + ",\"description\":{json.quote(row.description)}}"
+  expect person("bo").post("/lines", body).status() == 201
+}
+
+test "however a line was recorded, the same row is skipped and any other is refused" (seed: u16) {
+  with_server(() => {
+    var rng = random.new(seed), rows = draw_rows(edit rng)
+    for edit row in rows {
+      row.description =
+        draw_text(edit rng, [" ", "\t", "\n", "\r\n", "\u{a0}", ",", "\"", "a", "É"])
+      if rng.below(2) == 0 {
+        add_by_hand(row)
+      } else {
+        expect person("bo").post("/statements", draw_file(edit rng, [row]), :text).status() == 200
+      }
+    }
+
+    recorded = lines_in_books()
+    same = person("ann").post("/statements", draw_file(edit rng, rows), :text)
+    expect same.status() == 200 and same.int_at("already_there") == rows.size
+
+    edit changed = rows[rng.below(rows.size)]
+    match rng.below(3) {
+      0 => changed.date = "2027-01-01"
+      1 => changed.amount = "0.01"
+      else => changed.description += "."
+    }
+
+    other = person("ann").post("/statements", draw_file(edit rng, rows), :text)
+    expect is_refused(other, 409, "id_taken") and lines_in_books() == recorded
   })
 }
