@@ -5,7 +5,7 @@ import json { Json }
 import server/http { Request, Response, SignedIn }
 import server/verbs { Verbs }
 import ./books
-import ./entry { Kind, NewEntry }
+import ./entry { Details, Kind, NewEntry }
 import ./state { database }
 
 // A statement is saved in one change, which other writers wait for.
@@ -69,7 +69,12 @@ fn read_statement(bytes: [u8]) -> List<StatementLine> fails error.Error {
 
 data Imported is Json { added: Int, already_there: Int }
 
-// Statements often overlap, so a line that's already there is skipped if it's exactly the same.
+// A row's cells are trimmed, but a line that was recorded by hand keeps its description's padding.
+fn unpadded(details: Details) -> Details {
+  Details { ..details, description: details.description.trim() }
+}
+
+// Statements often overlap, so a line that's already there is skipped if it's the same.
 fn import_statement(caller: SignedIn<Text>, request: Request, body: http.Body) -> Response {
   lines = read_statement(body.bytes)
   database.write(request, caller, (state, _) => {
@@ -77,7 +82,7 @@ fn import_statement(caller: SignedIn<Text>, request: Request, body: http.Body) -
     for StatementLine { row, line } in lines {
       key = Kind.line.key(line.id)
       if state.entries.get(key) is some(known) {
-        if known.details == line.details() { continue }
+        if unpadded(known.details) == unpadded(line.details()) { continue }
         fail error.conflict("Row {row} has the id of a different line.", code: "id_taken")
       }
 
