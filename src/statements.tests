@@ -21,6 +21,13 @@ test "a statement is read as a spreadsheet saves it" {
   })
 }
 
+test "columns that aren't read may share a name" {
+  with_server(() => {
+    file = "id,date,amount,Currency,Balance,Currency\nL1,2027-01-05,10,EUR,90,EUR"
+    expect person("ann").post("/statements", file, :text).body == `{"added":1,"already_there":0}`
+  })
+}
+
 test "statements that overlap record each line once" {
   with_server(() => {
     expect upload("L1,2027-01-05,10\nL2,2027-01-06,20").body == `{"added":2,"already_there":0}`
