@@ -112,7 +112,7 @@ fn draw_rows(edit rng: random.Rng) -> List<Row> {
 }
 
 fn Row.cell(self, column: Str) -> Text {
-  match column {
+  match column.trim().lower_ascii() {
     "id" => @id
     "date" => @date
     "amount" => @amount
@@ -193,5 +193,22 @@ test "however a line was recorded, the same row is skipped and any other is refu
 
     other = person("ann").post("/statements", draw_file(edit rng, rows), :text)
     expect is_refused(other, 409, "id_taken") and lines_in_books() == recorded
+  })
+}
+
+test "other columns change nothing, unless they repeat one that's read" (seed: u16) {
+  with_server(() => {
+    var rng = random.new(seed)
+    rows = draw_rows(edit rng)
+    others =
+      List.filled_by(rng.below(8), _ => draw_text(edit rng, ["ref", "Ref", " ", "\n", ",", "\""]))
+    repeat: Text = ["id", "Date", " amount", "DESCRIPTION "][rng.below(4)]
+    unclear = draw_file(edit rng, rows, others + [repeat])
+    expect person("ann").post("/statements", unclear, :text).status() == 400
+    expect lines_in_books().is_empty()
+
+    expect person("ann").post("/statements", draw_file(edit rng, rows, others), :text).status()
+      == 200
+    expect lines_in_books() == rows
   })
 }
