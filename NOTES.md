@@ -31,7 +31,8 @@
 - An entry can't be edited. Delete it and record it again, while its month is open.
 - An amount may be zero, and a line of zero may be matched with no items.
 - An import is all or nothing. It skips a line that's already there with the same details, and is
-  refused if an id has other details or is in the file twice. Other columns are ignored.
+  refused if an id has other details or is in the file twice.
+- A statement has at most 100 columns. Those that aren't read are ignored, and may share a name.
 - An import drops the spaces around each cell, and ignores those around a recorded description.
 - A statement with no rows under its header is refused, since it may have lost its line breaks.
 - A match is booked in its line's month, or in the earliest open one if that's locked. Its items may

@@ -21,9 +21,29 @@ pub fn add_routes(edit router: http.Router<Text>) {
 // `row` is the number that a spreadsheet shows beside the line.
 data StatementLine { row: Int, line: NewEntry }
 
+fn column_name(heading: Str) -> Text { heading.trim().lower_ascii() }
+
+// A named reader refuses a header that repeats a name. So this numbers the columns that aren't
+// read, and leaves every row on the line that it was on.
+fn number_other_columns(text: Str) -> Text {
+  var reader = csv.reader(text, ','), header = csv.Writer.for_programs(',')
+  reader.max_cells = max_columns
+  if not reader.next() { return text }
+  for at, heading in reader.row {
+    is_read = csv.column_names<NewEntry>().has(column_name(heading))
+    header.write_cell(if is_read { heading } else { "{at} {heading}" })
+  }
+
+  var rows: Str = text
+  last_header_line = reader.line + reader.row.sum(heading => heading.count("\n"))
+  for _ in 0..last_header_line { rows = rows.cut('\n').1 else "" }
+  "\n".repeat(reader.line - 1) + header.take_text() + rows
+}
+
 fn read_lines(text: Str) -> List<StatementLine> {
-  var reader = csv.named_reader(text, ',', max_cells: max_columns)
-  reader.rename_columns(name => name.trim().lower_ascii())
+  numbered = number_other_columns(text)
+  var reader = csv.named_reader(numbered, ',', max_cells: max_columns)
+  reader.rename_columns(column_name)
   if not ["id", "date", "amount"].all(name => reader.names.has(name)) {
     fail error.bad_request("The first row has to name the columns id, date and amount.")
   }

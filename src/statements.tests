@@ -83,6 +83,21 @@ test "a statement with a bad row adds nothing" {
   })
 }
 
+test "a refusal names the row as a spreadsheet numbers it, or the line in the file" {
+  with_server(() => {
+    top = "\r\nid,date,\"amount\n\",description\r\nL1,2027-01-05,10,\"two\r\nlines\"\r\n\r\n"
+    for (row, place) in [
+      ("L1,2027-01-06,20,", "Row 5 "),
+      ("L2,2027-01-06,x,", "on line 7"),
+      ("L2,2027-01-06,20,Acme, Inc", "on line 7"),
+      ("L2,2027-01-06,20,\"cut short", "on line 7"),
+    ] {
+      reply = person("ann").post("/statements", top + row, :text)
+      expect reply.status() == 400 and reply.contains(place)
+    }
+  })
+}
+
 test "a file that isn't a statement is refused" {
   with_server(() => {
     expect person("ann").post("/statements", each("", "L1,2027-01-05,10"), :text).status() == 400
