@@ -223,6 +223,7 @@ spec fn lists_reversals(items: [ReversalView], state: State, month: YearMonth) -
 // Returns none for a month from before the books began.
 pub fn text(state: State, month: YearMonth) -> Text? {
   claim if state.locks.row(month) is some(lock) { result == lock.report }
+  claim if state.honors_locks() and state.is_open(month) { result == of_open_month(state, month) }
 
   if state.locks.get(month) is some(lock) { return lock.report }
   if state.is_open(month) { of_open_month(state, month) } else { none }
