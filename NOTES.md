@@ -8,7 +8,15 @@
 - **What about a line, invoice or fee that turns up after its month is locked?** It keeps its date,
   and is booked in the earliest open month.
 - **What about a wrong line, invoice or fee in a locked month?** The spec only reverses matches, so
-  the entry stays. Offset it with an invoice or a fee, and match them.
+  the entry stays, and keeps its id. Offset it with an invoice or a fee, and match them. Every match
+  needs a line, so for a wrong invoice or fee that means making up a line of zero. And a bank's
+  corrected statement is refused until the changed row is taken out or given a new id. Should there
+  be a way to void a locked entry?
+- **Should the books show what was undone or deleted in an open month?** They don't, and any
+  bookkeeper may do it. Only the server's log says who did.
+- **Will a month's report ever pass 60 MB?** We assume not, for a small business. Such a month can't
+  be locked, nor can any after it, until enough is deleted from it. The alternative is to save
+  reports in pieces.
 
 ## Rules that must always hold
 1. A match's invoices, less its fees, come to its statement line's amount, to the cent.
@@ -34,7 +42,9 @@
   refused if an id has other details or is in the file twice.
 - A statement has at most 100 columns. Those that aren't read are ignored, and may share a name.
 - An import drops the spaces around each cell, and ignores those around a recorded description.
+- In a statement, a point is always the decimal mark, so 1.000 is read as 1.00.
 - A statement with no rows under its header is refused, since it may have lost its line breaks.
+- A `from` that isn't the same list's `next` gets the first page.
 - A match is booked in its line's month, or in the earliest open one if that's locked. Its items may
   be from any month.
 - A report counts an entry as unmatched if its match is booked in a later month.

@@ -12,7 +12,8 @@ One server keeps one business's books, in one currency.
 
 Each list has `name:token` pairs, separated by commas. Use long random tokens, and restart to change
 them. `HOST` (127.0.0.1), `PORT` (8080) and `DATA` (data/) say where it listens and saves. Behind a
-proxy, list its public names in `HOSTS`.
+proxy, list its public names in `HOSTS`. After the first start, set `DATA_THERE=1`, or a server that
+can't find its data starts with empty books.
 
 This matches a deposit to two invoices less a fee, locks the month, and then reverses the match:
 
@@ -94,8 +95,8 @@ sign-in gives. They say nothing about a request that panics or runs out of time 
   live match, and no others. No entry is in two of its matches.
 - Each of those is shown with its saved amounts, dates, month, description or reason, and who made
   it and when. The totals, the order, `reversed_in`, and that no row is repeated are only tested.
-- For a locked month, the text is the saved one, and the report route replies with it unchanged.
-  That the route looks in the latest books is only tested.
+- When the report route sends a report, it's that one for an open month, and the saved one for a
+  locked month, unchanged. That it does send one, and looks in the latest books, is only tested.
 
 **Good requests are accepted.** Recording or deleting an entry, making, undoing or reversing a
 match, and locking a month are each refused by the books only for these reasons: an id is taken or
@@ -118,4 +119,5 @@ checks it of the data that's loaded at startup.
   disks, and with a race and a kill on the built server.
 
 The books are kept in memory and journaled to disk. A report has to be under about 60 MB to be locked,
-which is some 200,000 ordinary unmatched lines. Past that, the lock gets 413 and changes nothing.
+which is some 200,000 ordinary unmatched lines. Past that, the lock gets 413 and changes nothing, and
+later months have to wait for it. By about 400,000 lines, reading the report gets 507 too.
