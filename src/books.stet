@@ -4,9 +4,10 @@ import error
 import time { YearMonth }
 import server/saved_state { Tx }
 import ./access
-import ./entry { Description, Details, Entry, EntryKey, Kind }
+import ./entry { Amount, Description, Details, Entry, EntryKey, Kind }
 import ./matching { Match, Part, Reversal }
 import ./reports
+import ./splitting { Split, SplitPart }
 import ./state { has_ended, Lock, State }
 
 pub fn add_entry(edit state: State, key: EntryKey, details: Details) -> Entry {
@@ -27,11 +28,18 @@ pub fn delete_entry(edit state: State, key: EntryKey) {
   claim succeeds
     == ((old state).entries.row(key) is some(known)
       and known.month >= old state.open_from
-      and known.match_id is none)
+      and known.match_id is none
+      and known.split is none
+      and known.part_of is none)
   claim if succeeds { state.entries.row(key) is none }
   claim state.entries.differs_only_at((old state).entries, key)
 
   entry = error.found(state.entries.get(key))
+  if entry.part_of is not none {
+    fail error.conflict("It's a part of an invoice.", code: "part")
+  }
+
+  if entry.split is not none { fail error.conflict("It's split into parts.", code: "split") }
   if not state.is_open(entry.month) { fail error.conflict("Its month is locked.", code: "locked") }
   if entry.match_id is not none {
     fail error.conflict("It's in a live match.", code: "matched")
@@ -45,7 +53,7 @@ pub data Pick { kind: Kind, id: Text, field: Text }
 
 fn Pick.refuse(self, take why: error.Error) -> error.Error { error.with_field(why, @field) }
 
-// Each part is its pick's entry, at that entry's amount, and is in no live match.
+// Each part is its pick's entry, at that entry's amount, and is neither split nor in a live match.
 spec fn are_parts_for(state: State, parts: [Part], picks: [Pick]) -> Bool {
   parts.size == picks.size and every i in 0..parts.size {
     parts[i].kind == picks[i].kind
@@ -53,6 +61,7 @@ spec fn are_parts_for(state: State, parts: [Part], picks: [Pick]) -> Bool {
       and state.entries.row(parts[i].key()) is some(entry)
       and entry.details.amount == parts[i].amount
       and entry.match_id is none
+      and entry.split is none
   }
 }
 
@@ -62,6 +71,7 @@ spec fn are_free(state: State, picks: [Pick]) -> Bool {
   every i in 0..picks.size {
     state.entries.row(picks[i].key()) is some(entry)
       and entry.match_id is none
+      and entry.split is none
       and every j in 0..i { picks[j].key() != picks[i].key() }
   }
 }
@@ -115,6 +125,10 @@ fn free_parts(state: State, picks: [Pick]) -> List<Part> {
       else fail pick.refuse(error.new(422, "doesn't exist", code: "unknown_entry"))
     if entry.match_id is not none {
       fail pick.refuse(error.conflict("is already in a live match", code: "matched"))
+    }
+
+    if entry.split is not none {
+      fail pick.refuse(error.conflict("is split, so match its parts", code: "split"))
     }
 
     parts.push(Part { kind: pick.kind, id: pick.id, amount: entry.details.amount })
@@ -223,6 +237,52 @@ fn release(edit state: State, match_id: Str, parts: [Part]) {
       entry.match_id = none
     })
   }
+}
+
+// Fails unless the parts' ids are new and differ, and their amounts divide the whole.
+fn check_parts(state: State, parts: [SplitPart], whole: Amount) {
+  for at, part in parts {
+    if state.entries.has(part.key()) {
+      fail error.with_field(error.conflict("is in use", code: "id_taken"), "parts[{at}].id")
+    }
+
+    if parts[..at].any(other => other.id == part.id) {
+      why = error.new(422, "is listed twice", code: "listed_twice")
+      fail error.with_field(why, "parts[{at}].id")
+    }
+
+    if not part.has_sign_of(whole) {
+      why = error.new(422, "must have the invoice's sign, and not be zero", code: "bad_part")
+      fail error.with_field(why, "parts[{at}].amount")
+    }
+  }
+
+  sum = splitting.total(parts)
+  if sum != whole {
+    fail error.new(422, "The parts come to {sum}, but the invoice is {whole}.", code: "unbalanced")
+  }
+}
+
+// Returns the invoice, with its split.
+pub fn split_invoice(edit state: State, tx: Tx, id: Str, parts: [SplitPart]) -> Entry {
+  key = Kind.invoice.key(id)
+  var whole = error.found(state.entries.get(key))
+  if whole.match_id is not none {
+    fail error.conflict("It's in a live match.", code: "matched")
+  }
+
+  if whole.split is not none { fail error.conflict("It's already split.", code: "split") }
+  check_parts(state, parts, whole.details.amount)
+
+  month = state.booking_month(whole.month)
+  for part in parts {
+    details = Details { ..whole.details, amount: part.amount }
+    state.entries.insert(part.key(), Entry { details, month, part_of: id })
+  }
+
+  whole.split = Split { parts, month, by: tx.user_id, at: tx.now }
+  state.entries.put(key, whole)
+  whole
 }
 
 pub fn lock_month(edit state: State, tx: Tx, month: YearMonth) -> Lock {

@@ -53,3 +53,15 @@ pub fn report(month: Str) -> Reply {
 pub fn try_lock(month: Str) -> Reply { person("olga").post("/months/{month}/lock", "") }
 
 pub fn lock(month: Str) { expect try_lock(month).status() == 201 }
+
+// Each part is an id and an amount.
+pub fn split_json(parts: [(Str, Str)]) -> Text {
+  items = parts.map(((id, amount)) => "\{\"id\":{json.quote(id)},\"amount\":{amount}}")
+  "\{\"parts\":[{items.join(",")}]}"
+}
+
+pub fn try_split(id: Str, parts: [(Str, Str)]) -> Reply {
+  person("ann").post("/invoices/{id.percent_encode()}/split", split_json(parts))
+}
+
+pub fn split(id: Str, parts: [(Str, Str)]) { expect try_split(id, parts).status() == 201 }

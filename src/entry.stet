@@ -2,6 +2,7 @@
 import csv
 import json { Json }
 import time
+import ./splitting { Split }
 
 pub type Money = Decimal(2)
 
@@ -36,8 +37,15 @@ pub fn Kind.key(self, id: Str) -> EntryKey { (@name, id) }
 // that's owed to the business, and a fee for money that it's charged.
 pub data Details { date: time.Date, amount: Amount, description: Description }
 
-// `month` is the month that it's booked in, and `match_id` is the live match that it's in.
-pub data Entry { details: Details, month: time.YearMonth, match_id: Text? = none }
+// `month` is the month that it's booked in, and `match_id` is the live match that it's in. Only an
+// invoice has a `split`, or is `part_of` the invoice that it was directly split from.
+pub data Entry {
+  details: Details,
+  month: time.YearMonth,
+  match_id: Text? = none,
+  split: Split? = none,
+  part_of: Text? = none,
+}
 
 // An entry as a client sends it.
 pub data NewEntry { id: EntryId, date: time.Date, amount: Amount, description: Description = "" }

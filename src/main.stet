@@ -11,6 +11,7 @@ import ./access { People }
 import ./entry_routes
 import ./match_routes
 import ./month_routes
+import ./split_routes
 import ./state { database }
 import ./statements
 
@@ -23,6 +24,7 @@ fn add_routes(edit router: http.Router<Text>) {
   entry_routes.add_routes(edit router)
   statements.add_routes(edit router)
   match_routes.add_routes(edit router)
+  split_routes.add_routes(edit router)
   month_routes.add_routes(edit router)
   router.health("/healthz", () => true)
 }

@@ -6,7 +6,7 @@ import server/scenarios { Reply, anonymous, kill, start }
 import server/two_worlds
 import ./desk {
   add_match, entry_json, is_refused, january_match, lock, person, record, record_january, report,
-  try_lock, with_server,
+  split, split_json, try_lock, with_server,
 }
 
 with scenarios
@@ -50,14 +50,17 @@ test "no reply to a stranger depends on what's in the books" {
   two_worlds.run(with_server, worlds => {
     _ = worlds.secretly(owner: person("olga"), outsiders: [anonymous(), person("mallory")], () => {
       record_january()
+      record("/invoices", "I4", "2027-01-04", "3")
+      split("I4", [("P1", "1"), ("P2", "2")])
       close_and_correct()[2]
     })
 
     for stranger in [anonymous(), person("mallory")] {
       _ = stranger.post("/statements", "id,date,amount\nL1,2027-01-15,1", :text)
+      _ = stranger.post("/invoices/I1/split", split_json([("P3", "40"), ("P4", "60")]))
     }
 
-    worlds.also_get(["/healthz", "/lines/L1", "/months/2027-01/report"])
+    worlds.also_get(["/healthz", "/lines/L1", "/invoices/I4/split", "/months/2027-01/report"])
   })
 }
 
@@ -128,7 +131,7 @@ test "whatever fails, a statement is imported whole or not at all" {
 }
 
 // The next two tests call this for each of two names, but everyone shares one set of books. It
-// leaves a reversed match, a locked one, an open one and some free entries.
+// leaves a reversed match, a locked one, an open one, a split and some free entries.
 fn set_up(name: Str) -> Customer {
   (olga, ann) = (person("olga"), person("ann"))
   month = person("ann").get("/months").json_at("next_to_lock")
@@ -147,6 +150,9 @@ fn set_up(name: Str) -> Customer {
 
   expect ann.post("/matches/{ids[0]}/reversal", `{"reason":"mistake"}`).status() == 201
   expect ann.get("/matches/{ids[0]}/reversal").status() == 200
+  record("/invoices", "{name}-whole", date, "5")
+  split("{name}-whole", [("{name}-a", "2"), ("{name}-b", "3")])
+  expect ann.get("/invoices/{name}-whole/split").status() == 200
   _ = report(date.first_bytes(7))
   Customer { people: [olga, ann], refused: [(ann, "POST /months/*")] }
 }

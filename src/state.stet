@@ -16,7 +16,7 @@ pub data EntryIndexes {
 
 pub EntryIndexes is store.Indexes<EntryKey, Entry> {
   fn add_keys(edit self, key: EntryKey, entry: Entry) {
-    if entry.match_id is none { @unmatched.add(key.0) }
+    if entry.match_id is none and entry.split is none { @unmatched.add(key.0) }
     if key.0 == Kind.line.name { @line_month.add(entry.month) }
   }
 }

@@ -110,3 +110,25 @@ pub fn of_reversal(state: State, match_id: Str, reversal: Reversal) -> ReversalV
   Reversal { month, reason, by, at } = reversal
   ReversalView { month, reason, by, at, reverses: of_match(state, match_id, original) }
 }
+
+pub data SplitView {
+  invoice: PartView,
+  parts: List<PartView>,
+  month: time.YearMonth,
+  by: Text,
+  at: Moment,
+}
+
+pub SplitView is Json
+
+// Returns none if the invoice isn't split.
+pub fn of_split(id: Str, whole: Entry) -> SplitView? {
+  split = try whole.split
+  SplitView {
+    invoice: PartView { id, amount: whole.details.amount },
+    parts: split.parts.map(part => PartView { id: part.id, amount: part.amount }),
+    month: split.month,
+    by: split.by,
+    at: split.at,
+  }
+}

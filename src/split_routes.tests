@@ -1,0 +1,128 @@
+import tasks
+import server/scenarios
+import ./desk {
+  add_match, is_refused, lock, person, record, split, split_json, try_split, with_server,
+}
+
+with scenarios
+
+fn get(path: Str) -> scenarios.Reply { person("bo").get(path) }
+
+// An invoice of 1,200, and a deposit of 500.
+fn record_october() {
+  body = `{"id":"INV-1","date":"2026-10-02","amount":1200,"description":"Acme"}`
+  expect person("ann").post("/invoices", body).status() == 201
+  record("/lines", "L-1", "2026-10-15", "500")
+}
+
+test "a split that can't be right is refused, and changes nothing" {
+  with_server(() => {
+    record_october()
+    before = get("/invoices").body
+    short = try_split("INV-1", [("P1", "500"), ("P2", "699.99")])
+    expect is_refused(short, 422, "unbalanced")
+      and short.contains("1199.99, but the invoice is 1200.00")
+    expect is_refused(try_split("INV-1", [("P1", "1300"), ("P2", "-100")]), 422, "bad_part")
+    expect is_refused(try_split("INV-1", [("P1", "1200"), ("P2", "0")]), 422, "bad_part")
+    expect is_refused(try_split("INV-1", [("P1", "600"), ("P1", "600")]), 422, "listed_twice")
+    expect is_refused(try_split("INV-1", [("INV-1", "500"), ("P2", "700")]), 409, "id_taken")
+    expect try_split("INV-1", [("P1", "1200")]).status() == 400
+    expect try_split("L-1", [("P1", "200"), ("P2", "300")]).status() == 404
+    expect person("ann")
+        .post("/lines/L-1/split", split_json([("P1", "200"), ("P2", "300")]))
+        .status()
+      == 404
+
+    for path in ["P1", "P2", "INV-1/split"] { expect get("/invoices/{path}").status() == 404 }
+    expect get("/invoices").body == before
+  })
+}
+
+test "a split has 2 to 100 parts, with ids and amounts that any invoice could have" {
+  with_server(() => {
+    record("/invoices", "I", "2027-01-04", "100")
+    for (id, amount) in [("", "50"), ("a/../b", "50"), ("a", "50.001"), ("a", "10000000000")] {
+      expect try_split("I", [(id, amount), ("b", "50")]).status() == 400
+    }
+
+    ids = List.filled_by(101, n => n.zero_pad(100))
+    expect try_split("I", []).status() == 400
+    expect try_split("I", ids.map(id => (id[..], "1"))).status() == 400
+    split("I", ids[..100].map(id => (id[..], "1")))
+  })
+}
+
+test "a deposit is matched to one part of an invoice" {
+  with_server(() => {
+    record_october()
+    made = try_split("INV-1", [("P2", "700"), ("P1", "500")])
+    expect made.status() == 201 and made.is_time_near("at", 0s)
+    expect made.body.starts_with(
+      `{"invoice":{"id":"INV-1","amount":1200.00},"parts":[{"id":"P2","amount":700.00},{"id":"P1","amount":500.00}],"month":"2026-10","by":"ann","at":`
+    )
+    expect get("/invoices/INV-1/split").body == made.body
+
+    _ = add_match(`{"line":"L-1","invoices":["P1"]}`)
+    free = get("/invoices?unmatched=true")
+    expect free.int_at("items.size") == 1 and free.text_at("items.0.id") == "P2"
+    expect free.text_at("items.0.date") == "2026-10-02"
+    expect free.text_at("items.0.description") == "Acme"
+    expect get("/invoices").int_at("items.size") == 3
+    expect is_refused(try_split("P1", [("X", "200"), ("Y", "300")]), 409, "matched")
+  })
+}
+
+test "a split invoice can't be matched, deleted or split again, and a part can't be deleted" {
+  with_server(() => {
+    record_october()
+    record("/lines", "L-3", "2026-10-20", "1200")
+    split("INV-1", [("P1", "500"), ("P2", "700")])
+    if each(false, true) { lock("2026-10") }
+    ann = person("ann")
+    expect is_refused(ann.post("/matches", `{"line":"L-3","invoices":["INV-1"]}`), 409, "split")
+    expect is_refused(ann.delete("/invoices/INV-1"), 409, "split")
+    expect is_refused(try_split("INV-1", [("X", "500"), ("Y", "700")]), 409, "split")
+    expect is_refused(ann.delete("/invoices/P2"), 409, "part")
+    _ = add_match(`{"line":"L-3","invoices":["P1","P2"]}`)
+  })
+}
+
+test "an invoice in a closed month is split in the earliest open one" {
+  with_server(() => {
+    record_october()
+    lock("2026-10")
+    expect try_split("INV-1", [("P1", "500"), ("P2", "700")]).text_at("month") == "2026-11"
+    part = get("/invoices/P1")
+    expect part.text_at("month") == "2026-11" and part.text_at("date") == "2026-10-02"
+    expect get("/invoices/INV-1").text_at("month") == "2026-10"
+  })
+}
+
+test "a bill splits into negative parts, whatever its id, and an invoice of zero doesn't split" {
+  with_server(() => {
+    id = each("BILL/7", "split", "a/split")
+    record("/invoices", id, "2026-11-03", "-90")
+    expect is_refused(try_split(id, [("P2a", "30"), ("P2b", "-120")]), 422, "bad_part")
+    split(id, [("P2a", "-30"), ("P2b", "-60")])
+    expect get("/invoices/{id.percent_encode()}/split").text_at("invoice.id") == id
+    expect get("/invoices/{id.percent_encode()}").text_at("id") == id
+
+    record("/invoices", "NIL", "2026-11-03", "0")
+    expect is_refused(try_split("NIL", [("X", "5"), ("Y", "-5")]), 422, "bad_part")
+  })
+}
+
+test "when two bookkeepers split an invoice as a third matches it, one gets it" {
+  with_server(() => {
+    record("/invoices", "I", "2027-01-04", "10")
+    record("/lines", "L", "2027-01-15", "10")
+    replies = simulate(only: [], () => tasks.map_index(3, i => if i == 2 {
+      person("bo").post("/matches", `{"line":"L","invoices":["I"]}`)
+    } else {
+      try_split("I", [("a{i}", "4"), ("b{i}", "6")])
+    }))
+
+    expect replies.map(reply => reply.status()).sorted() == [201, 409, 409]
+    expect get("/invoices").int_at("items.size") == if replies[2].status() == 201 { 1 } else { 3 }
+  })
+}

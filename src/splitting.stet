@@ -1,0 +1,36 @@
+// A split: an invoice that's divided into parts, each of which is an invoice of its own.
+import time { YearMonth }
+import ./entry { Amount, EntryKey, Kind, Money }
+
+pub data SplitPart { id: Text, amount: Amount }
+
+pub fn SplitPart.key(self) -> EntryKey { Kind.invoice.key(@id) }
+
+pub data Split { parts: List<SplitPart>, month: YearMonth, by: Text, at: Moment }
+
+pub fn Split.lists(self, key: EntryKey) -> Bool { @parts.any(part => part.key() == key) }
+
+pub fn total(parts: [SplitPart]) -> Money { parts.sum(part => Money(part.amount)) }
+
+// Zero has no sign, so it's never a part, and never has any.
+pub fn SplitPart.has_sign_of(self, whole: Amount) -> Bool {
+  (@amount > 0 and whole > 0) or (@amount < 0 and whole < 0)
+}
+
+// Whether the parts have different ids and the whole's sign, and add up to it.
+pub fn divides(parts: [SplitPart], whole: Amount) -> Bool {
+  for at, part in parts {
+    if not part.has_sign_of(whole) or parts[..at].any(other => other.id == part.id) { return false }
+  }
+
+  total(parts) == whole
+}
+
+test "parts divide a whole to the cent, and with its sign" {
+  first = SplitPart { id: "a", amount: 0.1 }
+  expect divides([first, SplitPart { id: "b", amount: 0.2 }], 0.3)
+  expect not divides([first, SplitPart { id: "b", amount: 0.2 }], each(0.29, 0.31, -0.3))
+  expect not divides([first, SplitPart { id: "b", amount: 0 }], 0.1)
+  expect not divides([first, SplitPart { id: "b", amount: -0.1 }], 0)
+  expect not divides([first, first], 0.2)
+}
