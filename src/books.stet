@@ -285,6 +285,32 @@ pub fn split_invoice(edit state: State, tx: Tx, id: Str, parts: [SplitPart]) -> 
   whole
 }
 
+// Fails unless all the split's parts are free to be removed.
+fn check_unused(state: State, id: Str, split: Split) {
+  for part in split.parts {
+    entry = state.entries.get(part.key()) else panic("a part can't be deleted")
+    if entry.part_of != id or entry.month != split.month { panic("a split holds its parts") }
+    if entry.match_id is not none {
+      fail error.conflict("A part of it is in a live match.", code: "matched")
+    }
+
+    if entry.split is not none { fail error.conflict("A part of it is split.", code: "split") }
+  }
+}
+
+pub fn undo_split(edit state: State, id: Str) {
+  key = Kind.invoice.key(id)
+  whole = error.found(state.entries.get(key))
+  split = error.found(whole.split)
+  if not state.is_open(split.month) {
+    fail error.conflict("The split's month is locked.", code: "locked")
+  }
+
+  check_unused(state, id, split)
+  for part in split.parts { state.entries.remove(part.key()) }
+  state.entries.put(key, Entry { ..whole, split: none })
+}
+
 pub fn lock_month(edit state: State, tx: Tx, month: YearMonth) -> Lock {
   claim succeeds
     == (tx.role >= access.owner_role

@@ -166,3 +166,33 @@ test "no sequence of requests breaks a rule or gets a 500" (seed: request_search
   set_time_limit(5m)
   request_search.run(with_server, seed, set_up)
 }
+
+// A split, a split of its part, and an undo of that.
+fn split_and_undo() -> List<Reply> {
+  ann = person("ann")
+  var replies = List<Reply>()
+  for id in ["I1", "I1-a"] {
+    half = if id == "I1" { "50" } else { "25" }
+    body = split_json([("{id}-a", half), ("{id}-b", half)])
+    made = ann.with_header("idempotency-key", id).post("/invoices/{id}/split", body)
+    if made.end is not :status(201) { return replies }
+    replies.push(made)
+  }
+
+  undone = ann.with_header("idempotency-key", "undo").delete("/invoices/I1-a/split")
+  if undone.end is :status(204) { replies.push(undone) }
+  replies
+}
+
+test "whatever fails, a split is made or undone whole, and a retry gets the first reply" {
+  set_time_limit(120s)
+  with_server(() => {
+    record("/invoices", "I1", "2027-01-04", "100")
+    acknowledged = simulate(() => split_and_undo())
+    expect report("2027-01").json_at("totals.unmatched_invoices") == "100.00"
+    retried = split_and_undo()
+    expect retried.size == 3
+    for at, reply in acknowledged { expect retried[at].body == reply.body }
+    expect person("ann").get("/invoices").int_at("items.size") == 3
+  })
+}

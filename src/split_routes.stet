@@ -12,6 +12,7 @@ import ./views { SplitView }
 pub fn add_routes(edit router: http.Router<Text>) {
   router.write("POST /invoices/:id*/split", add)
   router.read("GET /invoices/:id*/split", show)
+  router.write("DELETE /invoices/:id*/split", undo)
 }
 
 data NewPart { id: EntryId, amount: Amount }
@@ -30,4 +31,11 @@ fn add(caller: SignedIn<Text>, request: Request, id: WithSlashes, new: NewSplit)
 fn show(_: SignedIn<Text>, id: WithSlashes) -> SplitView {
   whole = error.found(database.state().entries.get(Kind.invoice.key(id.text)))
   error.found(views.of_split(id.text, whole))
+}
+
+fn undo(caller: SignedIn<Text>, request: Request, id: WithSlashes) -> Response {
+  database.write(request, caller, (state, _) => {
+    books.undo_split(edit state, id.text)
+    http.empty(204)
+  })
 }

@@ -126,3 +126,65 @@ test "when two bookkeepers split an invoice as a third matches it, one gets it" 
     expect get("/invoices").int_at("items.size") == if replies[2].status() == 201 { 1 } else { 3 }
   })
 }
+
+fn try_undo(id: Str) -> scenarios.Reply { person("bo").delete("/invoices/{id}/split") }
+
+test "undoing a split frees its parts' ids, once none is matched or split" {
+  with_server(() => {
+    record_october()
+    before = get("/invoices?unmatched=true").body
+    for id in ["INV-1", "missing"] { expect try_undo(id).status() == 404 }
+    split("INV-1", [("P1", "500"), ("P2", "700")])
+    match_id = add_match(`{"line":"L-1","invoices":["P1"]}`)
+    expect is_refused(try_undo("INV-1"), 409, "matched")
+    expect person("bo").delete("/matches/{match_id}").status() == 204
+    split("P2", [("P2a", "300"), ("P2b", "400")])
+    expect is_refused(try_undo("INV-1"), 409, "split")
+
+    for id in ["P2", "INV-1"] { expect try_undo(id).status() == 204 }
+    expect get("/invoices").body == before and get("/invoices?unmatched=true").body == before
+    record("/invoices", "P1", "2026-10-02", "1")
+    expect person("bo").delete("/invoices/INV-1").status() == 204
+  })
+}
+
+test "a split that the first lock closes stays, even if its month has no report" {
+  with_server(() => {
+    record_october()
+    record("/invoices", "I", each("2026-09-30", "2026-10-01"), "3")
+    split("I", [("P1", "1"), ("P2", "2")])
+    lock("2026-10")
+    expect is_refused(try_undo("I"), 409, "locked")
+  })
+}
+
+test "a reversed match still shows a part whose split was undone" {
+  with_server(() => {
+    record_october()
+    record("/invoices", "I", "2026-12-01", "600")
+    split("I", [("P1", "500"), ("P2", "100")])
+    id = add_match(`{"line":"L-1","invoices":["P1"]}`)
+    lock("2026-10")
+    expect is_refused(try_undo("I"), 409, "matched")
+    reversal = person("bo").post("/matches/{id}/reversal", `{}`)
+    expect try_undo("I").status() == 204
+    expect get("/matches/{id}/reversal").body == reversal.body
+    expect reversal.json_at("reverses.invoices") == `[{"id":"P1","amount":500.00}]`
+  })
+}
+
+test "when an undo races with a match of a part, one of them is refused" {
+  with_server(() => {
+    record_october()
+    split("INV-1", [("P1", "500"), ("P2", "700")])
+    (undone, matched) = simulate(
+      only: [],
+      () => tasks.all(
+        () => try_undo("INV-1"),
+        () => person("ann").post("/matches", `{"line":"L-1","invoices":["P1"]}`),
+      ),
+    )
+
+    expect (undone.status(), matched.status()) is (204, 422) | (409, 201)
+  })
+}
