@@ -5,6 +5,7 @@ import server/http { Created, Reply, Request, Response, SignedIn, WithSlashes }
 import server/verbs { Verbs }
 import ./books
 import ./entry { Kind, NewEntry }
+import ./owed
 import ./state { database }
 import ./views { EntryView }
 
@@ -32,7 +33,8 @@ fn add(
 ) -> Response {
   database.write(request, caller, (state, _) => {
     entry = books.add_entry(edit state, collection.kind.key(new.id), new.details())
-    Created(views.of_entry(new.id, entry)).respond()
+    var known: owed.Known = Map()
+    Created(views.of_entry(state, collection.kind, new.id, entry, edit known)).respond()
   })
 }
 
@@ -44,21 +46,34 @@ EntryPage is Json { writes_null = true }
 
 fn list(_: SignedIn<Text>, request: Request, collection: Collection, wanted: Wanted) -> EntryPage {
   database.read(request, state => {
-    kind = collection.kind.name
+    kind = collection.kind
+    var known: owed.Known = Map()
     page = if wanted.unmatched {
-      rows = state.entries.all_with_key(it => it.unmatched, kind)
-      rows.page(wanted.from, wanted.limit, ((_, id), entry) => views.of_entry(id, entry))
+      rows = state.entries.all_with_key(it => it.unmatched, kind.name)
+      rows.page(
+        wanted.from,
+        wanted.limit,
+        ((_, id), entry) => views.of_entry(state, kind, id, entry, edit known),
+      )
     } else {
-      rows = state.entries.all().under(kind)
-      rows.page(wanted.from, wanted.limit, ((_, id), entry) => views.of_entry(id, entry))
+      rows = state.entries.all().under(kind.name)
+      rows.page(
+        wanted.from,
+        wanted.limit,
+        ((_, id), entry) => views.of_entry(state, kind, id, entry, edit known),
+      )
     }
 
     EntryPage { items: page.items, next: page.next }
   })
 }
 
-fn show(_: SignedIn<Text>, collection: Collection, id: WithSlashes) -> EntryView {
-  views.of_entry(id.text, error.found(database.state().entries.get(collection.kind.key(id.text))))
+fn show(_: SignedIn<Text>, request: Request, collection: Collection, id: WithSlashes) -> EntryView {
+  database.read(request, state => {
+    entry = error.found(state.entries.get(collection.kind.key(id.text)))
+    var known: owed.Known = Map()
+    views.of_entry(state, collection.kind, id.text, entry, edit known)
+  })
 }
 
 fn delete(

@@ -259,7 +259,14 @@ pub fn Model.report(self, month: Int) -> Text? {
 
 fn Model.entry_json(self, entry: Recorded) -> Text {
   holder = @holders(entry).first().map(made => json.quote(made.id)) else "null"
-  object(entry.members() + [("match_id", holder)])
+  var members = entry.members() + [("match_id", holder)]
+  if entry.sent.kind is :invoice {
+    members.push(("part_of", "null"))
+    members.push(("parts", "[]"))
+    members.push(("outstanding", if @is_matched(entry) { "0.00" } else { total([entry]) }))
+  }
+
+  object(members)
 }
 
 fn Model.page(self, entries: [Recorded]) -> Text {

@@ -188,3 +188,32 @@ test "when an undo races with a match of a part, one of them is refused" {
     expect (undone.status(), matched.status()) is (204, 422) | (409, 201)
   })
 }
+
+fn outstanding(id: Str) -> Text {
+  get("/invoices/{id.percent_encode()}").json_at("outstanding")
+}
+
+test "an invoice shows its whole, its parts and what's still owed, and a line or a fee doesn't" {
+  with_server(() => {
+    record_october()
+    expect get("/invoices/INV-1").body
+      .ends_with(`"match_id":null,"part_of":null,"parts":[],"outstanding":1200.00}`)
+    split("INV-1", [("P2", "700"), ("P1", "500")])
+    split("P2", [("P2a", "300"), ("P2b", "400")])
+    _ = add_match(`{"line":"L-1","invoices":["P1"]}`)
+    expect get("/invoices/INV-1").body
+      .ends_with(`"match_id":null,"part_of":null,"parts":["P2","P1"],"outstanding":700.00}`)
+    expect get("/invoices/P2").body
+      .ends_with(`"part_of":"INV-1","parts":["P2a","P2b"],"outstanding":700.00}`)
+    expect outstanding("P1") == "0.00" and outstanding("P2b") == "400.00"
+
+    record("/invoices", "BILL/7", "2026-11-03", "-90")
+    split("BILL/7", [("B1", "-30"), ("B2", "-60")])
+    expect outstanding("BILL/7") == "-90.00"
+
+    for path in ["/lines", "/fees"] {
+      record(path, "P2", "2026-10-15", "1")
+      expect get("{path}/P2").body.ends_with(`"match_id":null}`)
+    }
+  })
+}

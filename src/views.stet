@@ -4,6 +4,7 @@ import json { Json }
 import time
 import ./entry { Entry, Kind, Money }
 import ./matching { Match, Reversal }
+import ./owed
 import ./state { State }
 
 pub data EntryView {
@@ -13,13 +14,24 @@ pub data EntryView {
   amount: Money,
   description: Text,
   match_id: Text?,
+
+  // Only an invoice has these. They're left out if they're none.
+  part_of: Text?? = none,
+  parts: List<Text>?? = none,
+  outstanding: Money?? = none,
 }
 
 pub EntryView is Json { writes_null = true }
 
-pub fn of_entry(id: Str, entry: Entry) -> EntryView {
+pub fn of_entry(
+  state: State,
+  kind: Kind,
+  id: Str,
+  entry: Entry,
+  edit known: owed.Known,
+) -> EntryView {
   details = entry.details
-  EntryView {
+  var view = EntryView {
     id,
     date: details.date,
     month: entry.month,
@@ -27,6 +39,14 @@ pub fn of_entry(id: Str, entry: Entry) -> EntryView {
     description: details.description,
     match_id: entry.match_id,
   }
+
+  if kind is :invoice {
+    view.part_of = some(entry.part_of)
+    view.parts = some(some(owed.part_ids(entry)))
+    view.outstanding = some(some(owed.outstanding(state, entry, edit known)))
+  }
+
+  view
 }
 
 pub data PartView { id: Text, amount: Money }
