@@ -58,6 +58,7 @@ test "no reply to a stranger depends on what's in the books" {
     for stranger in [anonymous(), person("mallory")] {
       _ = stranger.post("/statements", "id,date,amount\nL1,2027-01-15,1", :text)
       _ = stranger.post("/invoices/I1/split", split_json([("P3", "40"), ("P4", "60")]))
+      _ = stranger.delete("/invoices/I4/split")
     }
 
     worlds.also_get(["/healthz", "/lines/L1", "/invoices/I4/split", "/months/2027-01/report"])
