@@ -185,7 +185,11 @@ fn Recorded.members(self) -> List<(Str, Text)> {
 
 fn by_date(entries: [Recorded]) -> Text {
   sorted = entries.sorted_by(entry => (entry.sent.month, entry.sent.day, entry.sent.id[..]))
-  array(sorted.map(entry => object(entry.members())))
+  array(sorted.map(entry => {
+    var members = entry.members()
+    if entry.sent.kind is :invoice { members.push(("part_of", "null")) }
+    object(members)
+  }))
 }
 
 fn Matched.parts(self, kind: Kind) -> List<Text> {
@@ -254,6 +258,7 @@ pub fn Model.report(self, month: Int) -> Text? {
     ("lines", by_date(lines)),
     ("matches", array(made.map(it => it.json(as_of: month)))),
     ("reversals", array(reversed.filter_map(it => it.reversal_json()))),
+    ("splits", "[]"),
   ])
 }
 

@@ -4,10 +4,17 @@ import time { YearMonth }
 import ./entry { Details, Entry, EntryKey, Kind, Money }
 import ./matching { Part }
 import ./state { State }
-import ./views { MatchView, PartView, ReversalView }
+import ./views { MatchView, PartView, ReversalView, SplitView }
 
 // This leaves out the entry's match, which may belong to another month.
-data Listed { id: Text, date: time.Date, month: YearMonth, amount: Money, description: Text }
+data Listed {
+  id: Text,
+  date: time.Date,
+  month: YearMonth,
+  amount: Money,
+  description: Text,
+  part_of: Text??,  // Only an invoice has this. It's left out if it's none.
+}
 
 data Unmatched { lines: List<Listed>, invoices: List<Listed>, fees: List<Listed> }
 
@@ -29,13 +36,15 @@ data Report {
   lines: List<Listed>,
   matches: List<MatchView>,
   reversals: List<ReversalView>,
+  splits: List<SplitView>,
 }
 
 Report is Json { writes_null = true }
 
-fn listed(id: Str, entry: Entry) -> Listed {
+fn listed(kind: Kind, id: Str, entry: Entry) -> Listed {
   Details { date, amount, description } = entry.details
-  Listed { id, date, month: entry.month, amount, description }
+  part_of: Text?? = if kind is :invoice { some(entry.part_of) } else { none }
+  Listed { id, date, month: entry.month, amount, description, part_of }
 }
 
 fn by_date(take entries: List<Listed>) -> List<Listed> {
@@ -46,6 +55,7 @@ fn by_date(take entries: List<Listed>) -> List<Listed> {
 fn total(entries: [Listed]) -> Money { entries.sum(entry => entry.amount) }
 
 // An entry was unmatched at an open month's end if it still is, or if a later month has its match.
+// No open month comes between an invoice and its split, so one that's split never counts.
 fn free_keys_at_end(state: State, kind: Kind, month: YearMonth) -> List<EntryKey> {
   claim if state.is_sound() and state.is_open(month) {
     every key: EntryKey {
@@ -102,7 +112,7 @@ fn unmatched_at_end(state: State, kind: Kind, month: YearMonth) -> List<Listed> 
 
   by_date(free_keys_at_end(state, kind, month).filter_map(key => {
     entry = state.entries.get(key) else panic("an entry in a live match can't be deleted")
-    if entry.month <= month { listed(key.1, entry) } else { none }
+    if entry.month <= month { listed(kind, key.1, entry) } else { none }
   }))
 }
 
@@ -147,7 +157,7 @@ fn lines_in(state: State, month: YearMonth) -> List<Listed> {
       }
     }
 
-    lines.push(listed(row.key().1, row.value()))
+    lines.push(listed(:line, row.key().1, row.value()))
   }
 
   by_date(lines)
@@ -220,6 +230,13 @@ spec fn lists_reversals(items: [ReversalView], state: State, month: YearMonth) -
     }
 }
 
+fn splits_in(state: State, month: YearMonth) -> List<SplitView> {
+  state.entries
+    .all_with_key(it => it.split_month, month)
+    .to_list()
+    .map(((key, whole)) => views.of_split(key.1, whole) else panic("it's indexed by its split"))
+}
+
 // Returns none for a month from before the books began.
 pub fn text(state: State, month: YearMonth) -> Text? {
   claim if state.locks.row(month) is some(lock) { result == lock.report }
@@ -282,7 +299,7 @@ fn contents(state: State, month: YearMonth) -> Report {
     unmatched_fees: total(unmatched.fees),
   }
 
-  Report { month, totals, unmatched, lines, matches, reversals }
+  Report { month, totals, unmatched, lines, matches, reversals, splits: splits_in(state, month) }
 }
 
 spec fn are_apart(first: [PartView], second: [PartView]) -> Bool {

@@ -1,7 +1,7 @@
 import tasks
 import server/scenarios
 import ./desk {
-  add_match, is_refused, lock, person, record, split, split_json, try_split, with_server,
+  add_match, is_refused, lock, person, record, report, split, split_json, try_split, with_server,
 }
 
 with scenarios
@@ -214,6 +214,82 @@ test "an invoice shows its whole, its parts and what's still owed, and a line or
     for path in ["/lines", "/fees"] {
       record(path, "P2", "2026-10-15", "1")
       expect get("{path}/P2").body.ends_with(`"match_id":null}`)
+    }
+  })
+}
+
+fn unmatched_total(month: Str) -> Text { report(month).json_at("totals.unmatched_invoices") }
+
+test "reports follow an invoice that's paid in parts over three months" {
+  with_server(() => {
+    bo = person("bo")
+    record_october()
+    first_split = try_split("INV-1", [("P1", "500"), ("P2", "700")])
+    first_match = add_match(`{"line":"L-1","invoices":["P1"]}`)
+    expect is_refused(try_undo("INV-1"), 409, "matched")
+    lock("2026-10")
+    october = report("2026-10")
+    expect october.json_at("splits") == "[{first_split.body}]"
+    expect october.json_at("totals.matched") == "500.00" and unmatched_total("2026-10") == "700.00"
+
+    second_split = try_split("P2", [("P2a", "300"), ("P2b", "400")])
+    expect second_split.text_at("month") == "2026-11"
+    record("/lines", "L-2", "2026-12-05", "291.30")
+    record("/fees", "F-1", "2026-12-05", "8.70")
+    second_match = add_match(`{"line":"L-2","invoices":["P2a"],"fees":["F-1"]}`)
+    expect outstanding("INV-1") == "400.00"
+    (november, december) = (report("2026-11"), report("2026-12"))
+    expect november.json_at("splits") == "[{second_split.body}]"
+    p2a = `{"id":"P2a","date":"2026-10-02","month":"2026-11","amount":300.00,"description":"Acme","part_of":"P2"}`
+    p2b = p2a.replace("P2a", "P2b").replace("300", "400")
+    expect november.json_at("unmatched.invoices") == "[{p2a},{p2b}]"
+    expect december.json_at("unmatched.invoices") == "[{p2b}]"
+      and december.json_at("splits") == "[]"
+    expect unmatched_total("2026-11") == "700.00" and unmatched_total("2026-12") == "400.00"
+
+    expect bo.post("/matches/{first_match}/reversal", `{}`).status() == 201
+    expect outstanding("INV-1") == "900.00"
+    expect unmatched_total("2026-11") == "1200.00" and unmatched_total("2026-12") == "900.00"
+
+    expect bo.delete("/matches/{second_match}").status() == 204
+    expect try_undo("P2").status() == 204 and get("/invoices/P2a").status() == 404
+    expect get("/invoices/P2").json_at("parts") == "[]" and outstanding("P2") == "700.00"
+    expect report("2026-11").json_at("splits") == "[]"
+    expect is_refused(try_undo("INV-1"), 409, "locked")
+
+    record("/lines", "L-3", "2026-11-20", "1200")
+    expect is_refused(bo.post("/matches", `{"line":"L-3","invoices":["INV-1"]}`), 409, "split")
+    _ = add_match(`{"line":"L-3","invoices":["P1","P2"]}`)
+    expect outstanding("INV-1") == "0.00"
+    expect is_refused(try_split("P1", [("X", "200"), ("Y", "300")]), 409, "matched")
+    expect report("2026-10").body == october.body
+  })
+}
+
+test "a report's splits are in the order of their invoices' ids" {
+  with_server(() => {
+    for (id, date) in [("b", "2027-01-01"), ("c", "2027-01-02"), ("a", "2027-01-03")] {
+      record("/invoices", id, date, "3")
+      split(id, [("{id}1", "1"), ("{id}2", "2")])
+    }
+
+    january = report("2027-01")
+    for at, id in ["a", "b", "c"] { expect january.text_at("splits.{at}.invoice.id") == id }
+  })
+}
+
+test "a split that races with a lock is in exactly one month's report, with its parts" {
+  with_server(() => {
+    record_october()
+    (made, _) = simulate(only: [], () => {
+      tasks.all(() => try_split("INV-1", [("P1", "500"), ("P2", "700")]), () => lock("2026-10"))
+    })
+
+    for month in ["2026-10", "2026-11"] {
+      expect report(month).int_at("splits.size")
+        == if made.text_at("month") == month { 1 } else { 0 }
+      expect report(month).contains("P1") == (made.text_at("month") <= month)
+      expect unmatched_total(month) == "1200.00"
     }
   })
 }

@@ -12,12 +12,14 @@ import ./reports
 pub data EntryIndexes {
   unmatched: store.Index<Text>,  // by the name of their kind
   line_month: store.Index<YearMonth>,
+  split_month: store.Index<YearMonth>,
 }
 
 pub EntryIndexes is store.Indexes<EntryKey, Entry> {
   fn add_keys(edit self, key: EntryKey, entry: Entry) {
     if entry.match_id is none and entry.split is none { @unmatched.add(key.0) }
     if key.0 == Kind.line.name { @line_month.add(entry.month) }
+    if entry.split is some(split) { @split_month.add(split.month) }
   }
 }
 
