@@ -28,6 +28,11 @@ fn take_step(edit state: State, tx: Tx, step: Step, new_id: Str) fails error.Err
     :undo(id) => undo_match(edit state, id)
     :reverse(id, reason) => { _ = reverse_match(edit state, tx, id, reason) }
     :lock(month) => { _ = lock_month(edit state, tx, month_of(month)) }
+    :split(id, shares) => {
+      parts = shares.map(share => SplitPart { id: share.id, amount: Money(share.amount) })
+      _ = split_invoice(edit state, tx, id, parts)
+    }
+    :undo_split(id) => undo_split(edit state, id)
   }
 }
 
@@ -49,7 +54,7 @@ fn attempt(edit state: State, step: Step, stamp: Stamp, new_id: Str) -> Bool {
 test "the books allow what the model does, and report what it does" (seed: u16) {
   var state = State {}, expected = Model(), rng = random.new(seed)
   start = month_of(last_ended + 1).first_day().start_of_day()
-  for n in 0..200 {
+  for n in 0..320 {
     step = expected.draw_step(edit rng)
     stamp = Stamp { by: model.draw_person(edit rng), at: start + 1m * n }
     new_id = "m{n.zero_pad(3)}"  // The store's ids rise too.

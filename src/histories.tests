@@ -24,6 +24,9 @@ fn send(client: TestClient, step: Step) -> Reply {
     :reverse(id, reason) =>
       client.post("/matches/{id}/reversal", json.object().put("reason", reason).finish())
     :lock(month) => client.post("/months/{model.month_text(month)}/lock", "")
+    :split(id, shares) =>
+      client.post("/invoices/{id}/split", json.object().put("parts", shares).finish())
+    :undo_split(id) => client.delete("/invoices/{id}/split")
   }
 }
 
@@ -34,7 +37,7 @@ fn take_step(edit expected: Model, step: Step, name: Str) {
   // Only the server knows a new match's id, and the exact time.
   new_id = if is_done and step is :add_match(_) { reply.text_at("id") } else { "" }
   var at = Moment.epoch()
-  if is_done and step is :add_match(_) | :reverse(_, _) | :lock(_) {
+  if is_done and step is :add_match(_) | :reverse(_, _) | :lock(_) | :split(_, _) {
     expect reply.is_time_near("at", 0s)
     at = json.decode<Moment>(reply.json_at("at"))
   }
@@ -51,10 +54,10 @@ test "the server accepts what the model does, and every read shows what it does"
   set_time_limit(120s)
   with_server(() => {
     var expected = Model(), rng = random.new(seed)
-    for n in 0..200 {
+    for n in 0..320 {
       step = expected.draw_step(edit rng)
       take_step(edit expected, step, model.draw_person(edit rng))
-      if n % 50 != 49 { continue }
+      if n % 80 != 79 { continue }
       power_loss()
       move_clock(1h)
       start([])

@@ -17,6 +17,7 @@ pub data Stamp { by: Text, at: Moment }
 pub data Sent { kind: Kind, id: Text, dollars: Int, month: Int, day: Int, description: Text }
 pub data Wanted { line: Text, invoices: List<Text>, fees: List<Text> }
 pub Wanted is json.Json
+pub data Share is json.Json { id: Text, amount: Int }
 
 pub fn Sent.date(self) -> time.Date {
   time.Date.parse("{month_text(@month)}-{@day.zero_pad(2)}") else panic("every month has that day")
@@ -29,15 +30,19 @@ pub type Step =
   | undo(Text)
   | reverse(Text, Text)
   | lock(Int)
+  | split(Text, List<Share>)
+  | undo_split(Text)
 
 // `month` is the month that it's booked in.
 data Recorded { sent: Sent, month: Int }
 data Cancelled { month: Int, reason: Text, stamp: Stamp }
 data Matched { id: Text, members: List<Recorded>, month: Int, stamp: Stamp, reversal: Cancelled? }
+data Divided { whole: Recorded, parts: List<Recorded>, month: Int, stamp: Stamp }
 
 pub type Model {
   entries: List<Recorded> = [],
   matches: List<Matched> = [],
+  splits: List<Divided> = [],
   locked: Map<Int, Stamp> = Map(),
 }
 
@@ -62,6 +67,24 @@ fn Model.is_matched(self, entry: Recorded, as_of: Int = 12) -> Bool {
   not @holders(entry, as_of).is_empty()
 }
 
+fn Model.split_of(self, entry: Recorded, as_of: Int = 12) -> Divided? {
+  copy try @splits.first_where(split => split.whole == entry and split.month <= as_of)
+}
+
+fn Model.whole_of(self, entry: Recorded) -> Recorded? {
+  copy (try @splits.first_where(split => split.parts.has(entry))).whole
+}
+
+fn Model.is_free(self, entry: Recorded, as_of: Int = 12) -> Bool {
+  not @is_matched(entry, as_of) and @split_of(entry, as_of) is none
+}
+
+fn Model.outstanding(self, entry: Recorded) -> Int {
+  if @is_matched(entry) { return 0 }
+  split = @split_of(entry) else return entry.sent.dollars
+  split.parts.sum(part => @outstanding(part))
+}
+
 // Takes the step if it's allowed, and returns whether it was. A new match gets `new_id`.
 pub fn Model.apply(edit self, step: Step, stamp: Stamp, new_id: Str) -> Bool {
   match step {
@@ -71,6 +94,8 @@ pub fn Model.apply(edit self, step: Step, stamp: Stamp, new_id: Str) -> Bool {
     :undo(id) => @undo(id)
     :reverse(id, reason) => @reverse(id, reason, stamp)
     :lock(month) => stamp.by == "olga" and @lock(month, stamp)
+    :split(id, shares) => @split(id, shares, stamp)
+    :undo_split(id) => @undo_split(id)
   }
 }
 
@@ -82,7 +107,10 @@ fn Model.add(edit self, sent: Sent) -> Bool {
 
 fn Model.delete(edit self, kind: Kind, id: Str) -> Bool {
   entry = @find(kind, id) else return false
-  if entry.month < @first_open() or @is_matched(entry) { return false }
+  if entry.month < @first_open() or not @is_free(entry) or @whole_of(entry) is not none {
+    return false
+  }
+
   @entries.retain(other => other != entry)
   true
 }
@@ -99,7 +127,7 @@ fn Model.add_match(edit self, id: Str, wanted: Wanted, stamp: Stamp) -> Bool {
     }
   }
 
-  if left != 0 or members.any(entry => @is_matched(entry)) { return false }
+  if left != 0 or members.any(entry => not @is_free(entry)) { return false }
   month = max(line.month, @first_open())
   @matches.push(Matched { id, members, month, stamp, reversal: none })
   true
@@ -119,6 +147,35 @@ fn Model.reverse(edit self, id: Str, reason: Str, stamp: Stamp) -> Bool {
   true
 }
 
+fn Model.split(edit self, id: Str, shares: [Share], stamp: Stamp) -> Bool {
+  whole = @find(:invoice, id) else return false
+  if not @is_free(whole) or shares.sum(share => share.amount) != whole.sent.dollars { return false }
+  for share in shares {
+    if @find(:invoice, share.id) is not none or share.amount * whole.sent.dollars <= 0 {
+      return false
+    }
+
+    if shares.count(other => other.id == share.id) > 1 { return false }
+  }
+
+  month = max(whole.month, @first_open())
+  parts = shares.map(share => {
+    Recorded { sent: Sent { ..whole.sent, id: share.id, dollars: share.amount }, month }
+  })
+
+  @entries.extend(parts)
+  @splits.push(Divided { whole, parts, month, stamp })
+  true
+}
+
+fn Model.undo_split(edit self, id: Str) -> Bool {
+  split = @split_of(@find(:invoice, id) else return false) else return false
+  if split.month < @first_open() or not split.parts.all(part => @is_free(part)) { return false }
+  @entries.retain(entry => not split.parts.has(entry))
+  @splits.retain(other => other != split)
+  true
+}
+
 fn Model.next_to_lock(self) -> Int? {
   if not @locked.is_empty() { return @first_open() }
   @entries.filter(entry => entry.sent.kind is :line).map(entry => entry.month).min()
@@ -130,6 +187,27 @@ fn Model.lock(edit self, month: Int, stamp: Stamp) -> Bool {
   true
 }
 
+// Half the time this is any invoice in the books, which may be a part.
+fn Model.draw_invoice(self, edit rng: random.Rng) -> Text {
+  ids = @entries.filter(entry => entry.sent.kind is :invoice).map(entry => entry.sent.id)
+  if rng.below(2) == 0 and rng.choice(ids) is some(id) { id } else { "{rng.below(5)}" }
+}
+
+// Most of these add up.
+fn Model.draw_split(self, edit rng: random.Rng) -> Step {
+  id = @draw_invoice(edit rng)
+  var left = @find(:invoice, id)?.sent.dollars else 2, shares = List<Share>()
+  for _ in 0..[1, 1, 2][rng.below(3)] {
+    amount = left.sign() * [1, 1, 1, 1, 2, 0][rng.below(6)]
+    shares.push(Share { id: "{rng.below(30)}", amount })
+    left -= amount
+  }
+
+  if rng.below(8) == 0 { left += 1 }
+  shares.push(Share { id: "{rng.below(30)}", amount: left })
+  :split(id, shares)
+}
+
 // Draws a step from so few ids, days and amounts that they often meet or tie.
 pub fn Model.draw_step(self, edit rng: random.Rng) -> Step {
   kind = Kind.all[rng.below(3)]
@@ -137,20 +215,34 @@ pub fn Model.draw_step(self, edit rng: random.Rng) -> Step {
   month = 1 + rng.below(last_ended + 1)
   match_id = rng.choice(@matches.map(made => made.id)) else "none"
   words = "note {rng.below(1000)}"
-  match rng.below(20) {
+  match rng.below(31) {
     0..=3 => {
-      dollars = [1, 1, 1, 2, -1, 0][rng.below(6)]
+      var dollars = [1, 1, 1, 2, -1, 0][rng.below(6)]
+      if kind is :invoice and rng.below(2) == 0 { dollars *= 4 }
       :add(Sent { kind, id, dollars, month, day: [1, 28][rng.below(2)], description: words })
     }
-    4 => :delete(kind, id)
+    4 => :delete(kind, if kind is :invoice { @draw_invoice(edit rng) } else { id })
     5 => :undo(match_id)
     6 => :reverse(match_id, words)
     7..=8 => :lock(month)
+    9..=14 => @draw_split(edit rng)
+    15..=16 => :undo_split(@draw_invoice(edit rng))
+    17..=19 => {
+      // Few matches net by chance, so this pays an invoice with a line of its amount.
+      invoice = @draw_invoice(edit rng)
+      dollars = @find(:invoice, invoice)?.sent.dollars
+      lines = @entries.filter(entry => entry.sent.kind is :line and entry.sent.dollars == dollars)
+      line = rng.choice(lines.map(entry => entry.sent.id)) else id
+      :add_match(Wanted { line, invoices: [invoice], fees: [] })
+    }
     else => {
       var wanted = Wanted { line: id, invoices: [], fees: [] }
       for _ in 0..rng.below(4) {
-        item = "{rng.below(5)}"
-        if rng.below(3) == 0 { wanted.fees.push(item) } else { wanted.invoices.push(item) }
+        if rng.below(3) == 0 {
+          wanted.fees.push("{rng.below(5)}")
+        } else {
+          wanted.invoices.push(@draw_invoice(edit rng))
+        }
       }
 
       :add_match(wanted)
@@ -183,19 +275,35 @@ fn Recorded.members(self) -> List<(Str, Text)> {
   ]
 }
 
-fn by_date(entries: [Recorded]) -> Text {
+fn Recorded.brief(self) -> Text {
+  object([("id", json.quote(@sent.id)), ("amount", total([self]))])
+}
+
+fn Model.part_of(self, entry: Recorded) -> (Str, Text) {
+  ("part_of", @whole_of(entry).map(whole => json.quote(whole.sent.id)) else "null")
+}
+
+fn Divided.json(self) -> Text {
+  object([
+    ("invoice", @whole.brief()),
+    ("parts", array(@parts.map(part => part.brief()))),
+    ("month", json.quote(month_text(@month))),
+    ("by", json.quote(@stamp.by)),
+    ("at", json.encode(@stamp.at)),
+  ])
+}
+
+fn Model.by_date(self, entries: [Recorded]) -> Text {
   sorted = entries.sorted_by(entry => (entry.sent.month, entry.sent.day, entry.sent.id[..]))
   array(sorted.map(entry => {
     var members = entry.members()
-    if entry.sent.kind is :invoice { members.push(("part_of", "null")) }
+    if entry.sent.kind is :invoice { members.push(@part_of(entry)) }
     object(members)
   }))
 }
 
 fn Matched.parts(self, kind: Kind) -> List<Text> {
-  @members
-    .filter(entry => entry.sent.kind == kind)
-    .map(entry => object([("id", json.quote(entry.sent.id)), ("amount", total([entry]))]))
+  @members.filter(entry => entry.sent.kind == kind).map(entry => entry.brief())
 }
 
 // A month's report doesn't know of a reversal that came after it.
@@ -229,7 +337,7 @@ fn Matched.reversal_json(self) -> Text? {
 
 fn Model.unmatched(self, kind: Kind, month: Int) -> List<Recorded> {
   @entries.filter(entry => {
-    entry.sent.kind == kind and entry.month <= month and not @is_matched(entry, as_of: month)
+    entry.sent.kind == kind and entry.month <= month and @is_free(entry, as_of: month)
   })
 }
 
@@ -238,6 +346,7 @@ pub fn Model.report(self, month: Int) -> Text? {
   lines = @entries.filter(entry => entry.sent.kind is :line and entry.month == month)
   made = @matches.filter(it => it.month == month)
   reversed = @matches.filter(it => it.reversal?.month == month)
+  splits = @splits.filter(it => it.month == month).sorted_by(it => it.whole.sent.id[..])
   totals = object([
     ("lines", total(lines)),
     ("matched", total(made.map(it => it.members[0]))),
@@ -247,18 +356,18 @@ pub fn Model.report(self, month: Int) -> Text? {
     ("unmatched_fees", total(@unmatched(:fee, month))),
   ])
   unmatched = object([
-    ("lines", by_date(@unmatched(:line, month))),
-    ("invoices", by_date(@unmatched(:invoice, month))),
-    ("fees", by_date(@unmatched(:fee, month))),
+    ("lines", @by_date(@unmatched(:line, month))),
+    ("invoices", @by_date(@unmatched(:invoice, month))),
+    ("fees", @by_date(@unmatched(:fee, month))),
   ])
   object([
     ("month", json.quote(month_text(month))),
     ("totals", totals),
     ("unmatched", unmatched),
-    ("lines", by_date(lines)),
+    ("lines", @by_date(lines)),
     ("matches", array(made.map(it => it.json(as_of: month)))),
     ("reversals", array(reversed.filter_map(it => it.reversal_json()))),
-    ("splits", "[]"),
+    ("splits", array(splits.map(it => it.json()))),
   ])
 }
 
@@ -266,9 +375,10 @@ fn Model.entry_json(self, entry: Recorded) -> Text {
   holder = @holders(entry).first().map(made => json.quote(made.id)) else "null"
   var members = entry.members() + [("match_id", holder)]
   if entry.sent.kind is :invoice {
-    members.push(("part_of", "null"))
-    members.push(("parts", "[]"))
-    members.push(("outstanding", if @is_matched(entry) { "0.00" } else { total([entry]) }))
+    members.push(@part_of(entry))
+    parts = @entries.filter(other => @whole_of(other) == entry)
+    members.push(("parts", array(parts.map(part => json.quote(part.sent.id)))))
+    members.push(("outstanding", "{@outstanding(entry)}.00"))
   }
 
   object(members)
@@ -294,7 +404,8 @@ pub fn Model.reply(self, step: Step) -> Text? {
     :add_match(_) => (try @matches.last()).json()
     :reverse(id, _) => (try @matches.first_where(made => made.id == id)).reversal_json()
     :lock(month) => lock_json(month, try @locked.get(month))
-    :delete(_, _) | :undo(_) => ""
+    :split(_, _) => (try @splits.last()).json()
+    :delete(_, _) | :undo(_) | :undo_split(_) => ""
   }
 }
 
@@ -304,8 +415,14 @@ pub fn Model.pages(self) -> Map<Text, Text?> {
   for kind in Kind.all {
     entries = @entries.filter(entry => entry.sent.kind == kind)
     pages["/{kind.name}s"] = @page(entries)
-    pages["/{kind.name}s?unmatched=true"] = @page(entries.filter(entry => not @is_matched(entry)))
-    for entry in entries { pages["/{kind.name}s/{entry.sent.id}"] = @entry_json(entry) }
+    pages["/{kind.name}s?unmatched=true"] = @page(entries.filter(entry => @is_free(entry)))
+    for entry in entries {
+      path = "/{kind.name}s/{entry.sent.id}"
+      pages[path] = @entry_json(entry)
+      if kind is :invoice {
+        pages["{path}/split"] = @split_of(entry).map(split => split.json())
+      }
+    }
   }
 
   for made in @matches {
