@@ -5,9 +5,10 @@ import time { YearMonth }
 import server/saved_state { Tx }
 import server/store
 import ./access
-import ./entry { Entry, EntryKey, Kind }
+import ./entry { Details, Entry, EntryKey, Kind }
 import ./matching { Match, Part, Reversal }
 import ./reports
+import ./splitting { Split, SplitPart }
 
 pub data EntryIndexes {
   unmatched: store.Index<Text>,  // by the name of their kind
@@ -114,6 +115,23 @@ fn State.is_joined_only_by_parts(self, before: State, match_id: Str, made: Match
   @entries.all_changes(before.entries, (key, _, now) => now?.match_id != match_id or keys.has(key))
 }
 
+// The split that one version of an entry has, unless the other version has it too.
+fn split_only_in(entry: Entry?, other: Entry?) -> Split? {
+  if entry?.split == other?.split { none } else { entry?.split }
+}
+
+// Whether that invoice has a split with that part here, which it doesn't have in `other`.
+fn State.alone_splits(self, other: State, whole_id: Str, part: EntryKey) -> Bool {
+  key = Kind.invoice.key(whole_id)
+  split_only_in(@entries.get(key), other.entries.get(key)) is some(split) and split.lists(part)
+}
+
+// Whether the part's entry is as a split of that invoice makes it.
+fn State.has_new_part(self, whole_id: Str, whole: Entry, split: Split, part: SplitPart) -> Bool {
+  details = Details { ..whole.details, amount: part.amount }
+  @entries.get(part.key()) == Entry { details, month: split.month, part_of: whole_id }
+}
+
 fn is_signed(tx: Tx, by: Str, at: Moment) -> Bool { by == tx.user_id and at == tx.now }
 
 pub State is saved_state.Stored {
@@ -172,11 +190,63 @@ pub State is saved_state.Stored {
       tx.keeps_rule("an entry only joins a new match that lists it", joins_new_match)
     proved require kept_joins_new_match
 
+    adds_up = entries.all_changes(before.entries, (key, was, now) => {
+      split_only_in(now, was) is not some(split)
+        or (key.0 == Kind.invoice.name
+          and now is some(whole)
+          and splitting.divides(split.parts, whole.details.amount))
+    })
+
+    kept_adds_up = tx.keeps_rule("a split is of an invoice, and its parts add up to it", adds_up)
+    proved require kept_adds_up
+
+    // Whatever has a part, at any depth, is split. So this keeps the two from both being matched.
+    wholes_unmatched = entries.all_changes(before.entries, (_, _, now) => {
+      now?.split is none or now?.match_id is none
+    })
+
+    kept_wholes_unmatched = tx.keeps_rule("a split invoice is in no live match", wholes_unmatched)
+    proved require kept_wholes_unmatched
+
+    makes_parts = entries.all_changes(before.entries, (key, was, now) => {
+      split_only_in(now, was) is not some(split)
+        or (now is some(whole) and split.parts.all(part => {
+          not before.entries.has(part.key()) and after.has_new_part(key.1, whole, split, part)
+        }))
+    })
+
+    kept_makes_parts = tx.keeps_rule("a new split makes each of its parts", makes_parts)
+    proved require kept_makes_parts
+
+    undone_whole = entries.all_changes(before.entries, (_, was, now) => {
+      split_only_in(was, now) is not some(split)
+        or (now is some(whole)
+          and whole.split is none
+          and after.is_open(split.month)
+          and split.parts.all(part => not entries.has(part.key())))
+    })
+
+    kept_undone_whole = tx.keeps_rule(
+      "a split ends only in an open month, and leaves its invoice and no parts",
+      undone_whole,
+    )
+    proved require kept_undone_whole
+
+    parts_follow = entries.all_changes(before.entries, (key, was, now) => match (was, now) {
+      (some(old_entry), some(entry)) => old_entry.part_of == entry.part_of
+      (none, some(added)) => added.part_of is not some(id) or after.alone_splits(before, id, key)
+      (some(gone), none) => gone.part_of is not some(id) or before.alone_splits(after, id, key)
+      (none, none) => true
+    })
+
+    kept_parts_follow = tx.keeps_rule("a part comes and goes only with its split", parts_follow)
+    proved require kept_parts_follow
+
     locks_fixed = locks.all_old_rows(before.locks, _ => false) and open_from >= before.open_from
     kept_locks_fixed = tx.keeps_rule("a lock and its report are forever", locks_fixed)
     proved require kept_locks_fixed
 
-    // An entry in a locked month may still join or leave a match, which is booked later.
+    // An entry in a locked month may still join or leave a match, or be split, in a later month.
     entries_fixed = entries.all_changes(before.entries, (_, was, now) => match (was, now) {
       (some(old_entry), some(entry)) => old_entry.month == entry.month
       (some(entry), none) | (none, some(entry)) => after.is_open(entry.month)
@@ -206,10 +276,12 @@ pub State is saved_state.Stored {
     )
     proved require kept_reverses_later
 
-    // The next three rules leave just one month for each thing to be booked in.
+    // The next four rules leave just one month for each thing to be booked in. A part has its
+    // split's.
     entries_booked = entries.all_changes(before.entries, (_, was, now) => {
       was is not none
         or now is not some(entry)
+        or entry.part_of is not none
         or entry.month == after.booking_month(entry.details.date.year_month())
     })
 
@@ -228,6 +300,15 @@ pub State is saved_state.Stored {
     kept_matches_booked =
       tx.keeps_rule("a match is booked in the first open month from its line's", matches_booked)
     proved require kept_matches_booked
+
+    splits_booked = entries.all_changes(before.entries, (_, was, now) => {
+      split_only_in(now, was) is not some(split)
+        or (was is some(whole) and split.month == after.booking_month(whole.month))
+    })
+
+    kept_splits_booked =
+      tx.keeps_rule("a split is booked in the first open month from its invoice's", splits_booked)
+    proved require kept_splits_booked
 
     reversals_booked = reversals.all_new_values(
       before.reversals,
@@ -294,6 +375,13 @@ pub State is saved_state.Stored {
       )
     kept_signed = tx.keeps_rule("a match, a reversal or a lock says who made it, and when", signed)
     proved require kept_signed
+
+    splits_signed = entries.all_changes(before.entries, (_, was, now) => {
+      split_only_in(now, was) is not some(split) or is_signed(tx, split.by, split.at)
+    })
+
+    kept_splits_signed = tx.keeps_rule("a split says who made it, and when", splits_signed)
+    proved require kept_splits_signed
 
     if not tx.skips_proof {
       // A lock saves the month's own report, as it read just before.

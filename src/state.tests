@@ -1,7 +1,7 @@
 // These tests break each rule in `State.rules` on purpose. The routes never do, so nothing else
 // would notice if a rule were weakened or removed.
 import ./books { Pick }
-import ./entry { Amount, Details }
+import ./entry { Amount }
 
 const january = YearMonth { year: 2027, month: 1 }
 const february = YearMonth { year: 2027, month: 2 }
@@ -270,4 +270,127 @@ test "a lock can't change its own month on the way, or leave it open" {
       state.open_from = february
     }, role).contains(rule)
   }
+}
+
+// Saves a split into the parts "a" and "b", with no checks.
+fn State.force_split(
+  edit self,
+  key: EntryKey,
+  amounts: [Amount; 2] = [4, 6],
+  month: YearMonth = february,
+) {
+  whole = @entries.get(key) else panic("the sample has it")
+  parts: List<SplitPart> = [
+    SplitPart { id: "a", amount: amounts[0] },
+    SplitPart { id: "b", amount: amounts[1] },
+  ]
+  for part in parts {
+    part_details = Details { ..whole.details, amount: part.amount }
+    @entries.put(part.key(), Entry { details: part_details, month, part_of: key.1 })
+  }
+
+  @entries.put(key, Entry { ..whole, split: Split { parts, month, by: "someone", at: now() } })
+}
+
+fn State.force_undo(edit self) {
+  for id in ["a", "b"] { @entries.remove(Kind.invoice.key(id)) }
+  @change_invoice("free", whole => { whole.split = none })
+}
+
+fn State.change_invoice(edit self, id: Str, change: fn(edit Entry)) {
+  expect @entries.update(Kind.invoice.key(id), entry => change(edit entry))
+}
+
+fn free_invoice() -> EntryKey { Kind.invoice.key("free") }
+
+fn with_split() -> State {
+  var state = sample()
+  state.force_split(free_invoice())
+  state
+}
+
+test "a split is of an invoice, and makes and loses no money" {
+  expect broken_by(state => state.force_split(free_invoice())) == ""
+  amounts: [Amount; 2] = each([4, 6.01], [4, 5.99], [0, 10], [-1, 11])
+  expect broken_by(state => state.force_split(free_invoice(), amounts)).contains("add up")
+  expect broken_by(state => state.force_split(Kind.fee.key("jan"))).contains("of an invoice")
+}
+
+test "a split's parts are new, and are just as it says" {
+  for change in 0..5 {
+    expect broken_by(state => {
+      state.force_split(free_invoice())
+      state.change_invoice("a", part => match change {
+        0 => part.details.amount = 5
+        1 => part.details.date = february.last_day()
+        2 => part.details.description = "edited"
+        3 => part.month = march
+        else => part.part_of = none
+      })
+    }).contains("makes each of its parts")
+  }
+
+  var taken = sample()
+  taken.entries.insert(Kind.invoice.key("a"), Entry {
+    details: details(february, 4),
+    month: february,
+  })
+
+  expect broken_by(state => state.force_split(free_invoice()), from: taken)
+    .contains("makes each of its parts")
+}
+
+test "an invoice isn't both split and matched, whichever came first" {
+  expect broken_by(state => state.force_split(Kind.invoice.key("feb"))).contains("in no live match")
+  expect broken_by(state => state.force_match(["free"]), from: with_split())
+    .contains("in no live match")
+}
+
+test "a part isn't added, removed or moved by itself" {
+  stray = Entry { details: details(february, 1), month: february, part_of: each("free", "missing") }
+  for from in [sample(), with_split()] {
+    expect broken_by(state => state.entries.insert(Kind.invoice.key("c"), stray), from: copy from)
+      .contains("only with its split")
+  }
+
+  expect broken_by(state => {
+    state.force_split(free_invoice())
+    state.entries.insert(Kind.invoice.key("c"), stray)
+  }).contains("only with its split")
+
+  expect broken_by(state => state.entries.remove(Kind.invoice.key("a")), from: with_split())
+    .contains("only with its split")
+  expect broken_by(
+    state => state.change_invoice("a", part => { part.part_of = none }),
+    from: with_split(),
+  ).contains("only with its split")
+}
+
+test "a split is undone whole, and only in an open month" {
+  expect broken_by(state => state.force_undo(), from: with_split()) == ""
+  expect broken_by(
+    state => state.change_invoice("free", whole => { whole.split = none }),
+    from: with_split(),
+  ).contains("a split ends only")
+  expect broken_by(state => {
+    state.force_undo()
+    state.entries.remove(free_invoice())
+  }, from: with_split()).contains("a split ends only")
+
+  var locked = with_split()
+  locked.force_lock(february)
+  expect broken_by(state => state.force_undo(), from: locked).contains("a split ends only")
+}
+
+test "a split is booked in just one month, and signed by whoever made it" {
+  expect broken_by(state => state.force_split(free_invoice(), month: march))
+    .contains("a split is booked")
+  expect broken_by(state => state.force_split(free_invoice(), month: january)).contains("no entry")
+  (by, at) = each(("someone else", now()), ("someone", now() - 1ms))
+  expect broken_by(state => {
+    state.force_split(free_invoice())
+    state.change_invoice("free", whole => {
+      whole.split = whole.split.map(split => Split { ..split, by, at })
+    })
+  }).contains("a split says who")
 }
