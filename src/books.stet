@@ -175,6 +175,11 @@ pub fn add_match(edit state: State, tx: Tx, id: Str, line_id: Str, items: [Pick]
       state.entries.row(key) == (old state).entries.row(key) or matching.lists(parts, key)
     }
 
+    invariant every key: EntryKey {
+      state.entries.row(key).map(entry => Entry { ..entry, match_id: none })
+        == (old state).entries.row(key).map(entry => Entry { ..entry, match_id: none })
+    }
+
     _ = state.entries.update(part.key(), entry => { entry.match_id = id })
   }
 
@@ -239,8 +244,15 @@ fn release(edit state: State, match_id: Str, parts: [Part]) {
   }
 }
 
+spec fn can_divide(state: State, parts: [SplitPart], whole: Amount) -> Bool {
+  splitting.is_division(parts, whole)
+    and every part in parts { state.entries.row(part.key()) is none }
+}
+
 // Fails unless the parts' ids are new and differ, and their amounts divide the whole.
 fn check_parts(state: State, parts: [SplitPart], whole: Amount) {
+  claim succeeds == can_divide(state, parts, whole)
+
   for at, part in parts {
     if state.entries.has(part.key()) {
       fail error.with_field(error.conflict("is in use", code: "id_taken"), "parts[{at}].id")
@@ -265,6 +277,17 @@ fn check_parts(state: State, parts: [SplitPart], whole: Amount) {
 
 // Returns the invoice, with its split.
 pub fn split_invoice(edit state: State, tx: Tx, id: Str, parts: [SplitPart]) -> Entry {
+  claim succeeds
+    == ((old state).entries.row(Kind.invoice.key(id)) is some(known)
+      and known.match_id is none
+      and known.split is none
+      and can_divide(old state, parts, known.details.amount))
+  claim if succeeds {
+    state.entries.row(Kind.invoice.key(id)) == result
+      and result.split is some(split)
+      and split.parts == parts
+  }
+
   key = Kind.invoice.key(id)
   var whole = error.found(state.entries.get(key))
   if whole.match_id is not none {
@@ -275,7 +298,21 @@ pub fn split_invoice(edit state: State, tx: Tx, id: Str, parts: [SplitPart]) -> 
   check_parts(state, parts, whole.details.amount)
 
   month = state.booking_month(whole.month)
-  for part in parts {
+  for at, part in parts {
+    invariant every i in 0..at {
+      state.entries.row(parts[i].key()) is some(entry)
+        and entry.details == Details { ..whole.details, amount: parts[i].amount }
+        and entry.month == month
+        and entry.part_of == id
+        and entry.match_id is none
+        and entry.split is none
+    }
+
+    invariant every other: EntryKey {
+      state.entries.row(other) == (old state).entries.row(other)
+        or any i in 0..at { parts[i].key() == other }
+    }
+
     details = Details { ..whole.details, amount: part.amount }
     state.entries.insert(part.key(), Entry { details, month, part_of: id })
   }
@@ -285,8 +322,23 @@ pub fn split_invoice(edit state: State, tx: Tx, id: Str, parts: [SplitPart]) -> 
   whole
 }
 
+spec fn are_unused(state: State, parts: [SplitPart]) -> Bool {
+  every part in parts {
+    state.entries.row(part.key()) is some(entry) and entry.match_id is none and entry.split is none
+  }
+}
+
 // Fails unless all the split's parts are free to be removed.
 fn check_unused(state: State, id: Str, split: Split) {
+  claim succeeds == are_unused(state, split.parts)
+  claim if succeeds {
+    every part in split.parts {
+      state.entries.row(part.key()) is some(entry)
+        and entry.part_of == id
+        and entry.month == split.month
+    }
+  }
+
   for part in split.parts {
     entry = state.entries.get(part.key()) else panic("a part can't be deleted")
     if entry.part_of != id or entry.month != split.month { panic("a split holds its parts") }
@@ -299,6 +351,14 @@ fn check_unused(state: State, id: Str, split: Split) {
 }
 
 pub fn undo_split(edit state: State, id: Str) {
+  claim succeeds
+    == ((old state).entries.row(Kind.invoice.key(id))?.split is some(known)
+      and known.month >= old state.open_from
+      and are_unused(old state, known.parts))
+  claim if succeeds {
+    state.entries.row(Kind.invoice.key(id)) is some(invoice) and invoice.split is none
+  }
+
   key = Kind.invoice.key(id)
   whole = error.found(state.entries.get(key))
   split = error.found(whole.split)
@@ -307,7 +367,16 @@ pub fn undo_split(edit state: State, id: Str) {
   }
 
   check_unused(state, id, split)
-  for part in split.parts { state.entries.remove(part.key()) }
+  for at, part in split.parts {
+    invariant every i in 0..at { state.entries.row(split.parts[i].key()) is none }
+    invariant every other: EntryKey {
+      state.entries.row(other) == (old state).entries.row(other)
+        or any i in 0..at { split.parts[i].key() == other }
+    }
+
+    state.entries.remove(part.key())
+  }
+
   state.entries.put(key, Entry { ..whole, split: none })
 }
 

@@ -85,6 +85,42 @@ pub spec fn share_nothing(first: Match, second: Match) -> Bool {
   }
 }
 
+// A split invoice is in no match, and its parts are in the books and add up to it.
+pub spec fn State.splits_hold_parts(self) -> Bool {
+  every key: EntryKey {
+    if @entries.row(key) is some(whole) and whole.split is some(split) {
+      key.0 == Kind.invoice.name
+        and whole.match_id is none
+        and splitting.is_division(split.parts, whole.details.amount)
+        and every part in split.parts {
+          @entries.row(part.key()) is some(entry)
+            and entry.part_of == key.1
+            and entry.details.amount == part.amount
+            and entry.month == split.month
+        }
+    }
+  }
+}
+
+// The other way around: an entry that names a whole is a part of that invoice's split.
+pub spec fn State.has_no_orphans(self) -> Bool {
+  every key: EntryKey {
+    if @entries.row(key)?.part_of is some(id) {
+      @entries.row(Kind.invoice.key(id))?.split is some(split)
+        and any part in split.parts { part.key() == key }
+    }
+  }
+}
+
+// No open month comes between an invoice and its split.
+pub spec fn State.splits_in_order(self) -> Bool {
+  every key: EntryKey {
+    if @entries.row(key) is some(whole) and whole.split is some(split) {
+      whole.month <= split.month and (split.month == whole.month or split.month <= @open_from)
+    }
+  }
+}
+
 // `State.rules` needs a line for each of these.
 pub spec fn State.is_sound(self) -> Bool {
   @is_valid()
@@ -93,6 +129,9 @@ pub spec fn State.is_sound(self) -> Bool {
     and @honors_locks()
     and @locks_have_no_gaps()
     and @reuses_only_freed_entries()
+    and @splits_hold_parts()
+    and @has_no_orphans()
+    and @splits_in_order()
 }
 
 pub proof fn new_state_is_sound() { claim State {}.is_sound() }
@@ -131,4 +170,38 @@ pub proof fn no_month_has_an_entry_in_two_matches(
   claim state.matches.row(a) is some(first)
     and state.matches.row(b) is some(second)
     and share_nothing(first, second)
+}
+
+pub spec fn State.was_split(self, key: EntryKey, month: YearMonth) -> Bool {
+  @entries.row(key)?.split is some(split) and split.month <= month
+}
+
+// Each of these invoices was directly split from the next, so the first is a part of the last.
+pub spec fn State.is_lineage(self, ids: [Text]) -> Bool {
+  ids.size >= 2 and every i in 1..ids.size {
+    @entries.row(Kind.invoice.key(ids[i - 1]))?.part_of == ids[i]
+  }
+}
+
+// The harm that must never happen: an invoice is paid, and so is a part of it, at any depth. No
+// live match lists an invoice that has a part.
+pub proof fn no_whole_is_matched(state: State, ids: [Text], match_id: Text) {
+  require state.is_sound(), state.is_lineage(ids), state.reversals.row(match_id) is none
+
+  claim if state.matches.row(match_id) is some(made) {
+    not matching.lists(made.parts, Kind.invoice.key(ids[ids.size - 1]))
+  }
+}
+
+// Nor is money lost between months: by any open month that has an invoice, its parts are booked
+// too.
+pub proof fn parts_replace_their_whole(state: State, id: Text, month: YearMonth) {
+  require state.is_sound(), state.is_open(month)
+
+  claim if state.entries.row(Kind.invoice.key(id)) is some(whole) and whole.split is some(split) {
+    every part in split.parts {
+      state.entries.row(part.key()) is some(entry)
+        and (entry.month <= month) == (whole.month <= month)
+    }
+  }
 }

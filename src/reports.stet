@@ -61,7 +61,8 @@ fn free_keys_at_end(state: State, kind: Kind, month: YearMonth) -> List<EntryKey
     every key: EntryKey {
       result.has(key)
         == (key.0 == kind.name
-          and state.entries.row(key) is not none
+          and state.entries.row(key) is some(entry)
+          and entry.split is none
           and not state.was_matched(key, month))
     }
   }
@@ -123,18 +124,22 @@ spec fn shows(item: Listed, entry: Entry) -> Bool {
     and item.description == entry.details.description
 }
 
-// The list has all the entries that were booked by then and in no live match, and no others.
+// The list has all the entries that were booked by then, and neither split nor in a live match, and
+// no others.
 spec fn lists_unmatched(items: [Listed], state: State, kind: Kind, month: YearMonth) -> Bool {
   (every item in items {
     state.entries.row(kind.key(item.id)) is some(entry)
       and shows(item, entry)
+      and (kind is not :invoice or item.part_of == some(entry.part_of))
       and entry.month <= month
       and not state.was_matched(kind.key(item.id), month)
+      and not state.was_split(kind.key(item.id), month)
   })
     and every id: Text {
       if state.entries.row(kind.key(id)) is some(entry)
           and entry.month <= month
-          and not state.was_matched(kind.key(id), month) {
+          and not state.was_matched(kind.key(id), month)
+          and not state.was_split(kind.key(id), month) {
         any item in items { item.id == id }
       }
     }
@@ -231,10 +236,25 @@ spec fn lists_reversals(items: [ReversalView], state: State, month: YearMonth) -
 }
 
 fn splits_in(state: State, month: YearMonth) -> List<SplitView> {
+  claim if state.is_sound() { lists_splits(result, state, month) }
+
   state.entries
     .all_with_key(it => it.split_month, month)
     .to_list()
     .map(((key, whole)) => views.of_split(key.1, whole) else panic("it's indexed by its split"))
+}
+
+spec fn lists_splits(items: [SplitView], state: State, month: YearMonth) -> Bool {
+  (every item in items {
+    state.entries.row(Kind.invoice.key(item.invoice.id)) is some(whole)
+      and item.month == month
+      and item.shows(whole)
+  })
+    and every id: Text {
+      if state.entries.row(Kind.invoice.key(id))?.split is some(split) and split.month == month {
+        any item in items { item.invoice.id == id }
+      }
+    }
 }
 
 // Returns none for a month from before the books began.
@@ -263,6 +283,7 @@ fn contents(state: State, month: YearMonth) -> Report {
   claim lists_lines(result.lines, state, month)
   claim lists_matches(result.matches, state, month)
   claim lists_reversals(result.reversals, state, month)
+  claim if state.is_sound() { lists_splits(result.splits, state, month) }
   claim if state.is_sound() and state.is_open(month) {
     lists_unmatched(result.unmatched.lines, state, :line, month)
       and lists_unmatched(result.unmatched.invoices, state, :invoice, month)
@@ -278,6 +299,15 @@ fn contents(state: State, month: YearMonth) -> Report {
             and are_apart(a.invoices, b.invoices)
             and are_apart(a.fees, b.fees))
       }
+    }
+  }
+
+  // Nor does it count an invoice as well as a part of it. Nothing that it counts has a part at all.
+  claim result.totals.unmatched_invoices.units
+    == result.unmatched.invoices.sum(item => item.amount.units)
+  claim if state.is_sound() and state.is_open(month) {
+    every item in result.unmatched.invoices {
+      every key: EntryKey { state.entries.row(key)?.part_of != item.id }
     }
   }
 

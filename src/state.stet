@@ -396,6 +396,9 @@ pub State is saved_state.Stored {
       proved require if before.is_sound() { after.reverses_in_order() }
       proved require if before.is_sound() { after.reuses_only_freed_entries() }
       proved require if before.is_sound() { after.locks_have_no_gaps() }
+      proved require if before.is_sound() { after.splits_hold_parts() }
+      proved require if before.is_sound() { after.has_no_orphans() }
+      proved require if before.is_sound() { after.splits_in_order() }
       proved require if before.honors_locks() { after.honors_locks() }
     }
   }

@@ -141,8 +141,26 @@ pub data SplitView {
 
 pub SplitView is Json
 
+pub spec fn SplitView.shows(self, whole: Entry) -> Bool {
+  whole.split is some(split)
+    and @invoice.amount == whole.details.amount
+    and @month == split.month
+    and @by == split.by
+    and @at == split.at
+    and @parts.size == split.parts.size
+    and every i in 0..@parts.size {
+      @parts[i].id == split.parts[i].id and @parts[i].amount == split.parts[i].amount
+    }
+}
+
 // Returns none if the invoice isn't split.
 pub fn of_split(id: Str, whole: Entry) -> SplitView? {
+  claim if result is some(view) {
+    view.invoice.id == id and view.shows(whole)
+  } else {
+    whole.split is none
+  }
+
   split = try whole.split
   SplitView {
     invoice: PartView { id, amount: whole.details.amount },
