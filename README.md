@@ -13,7 +13,8 @@ One server keeps one business's books, in one currency.
 Each list has `name:token` pairs, separated by commas. Use long random tokens, and restart to change
 them. `HOST` (127.0.0.1), `PORT` (8080) and `DATA` (data/) say where it listens and saves. Behind a
 proxy, list its public names in `HOSTS`. After the first start, set `DATA_THERE=1`, or a server that
-can't find its data starts with empty books.
+can't find its data starts with empty books. Books from before splits open as they are, but the older
+version won't start on books that have had a split.
 
 This matches a deposit to two invoices less a fee, locks the month, and then reverses the match:
 
@@ -33,6 +34,23 @@ This matches a deposit to two invoices less a fee, locks the month, and then rev
     ann /matches/$id/reversal --json '{"reason": "Wrong customer"}'
     olga /months/2026-12/report
 
+### A part payment
+
+This splits an invoice of 1,200 to take a deposit of 500, and then takes the other 700 a month later:
+
+    ann /invoices --json '{"id": "ACME/7", "date": "2026-12-02", "amount": 1200}'
+    ann /lines --json '{"id": "B-2", "date": "2026-12-15", "amount": 500}'
+    ann /invoices/ACME%2F7/split --json '{"parts": [{"id": "P1", "amount": 500}, {"id": "P2", "amount": 700}]}'
+    ann /matches --json '{"line": "B-2", "invoices": ["P1"]}'
+    ann /invoices/ACME%2F7       # "parts":["P1","P2"],"outstanding":700.00
+    olga /months/2026-12/report  # It has the split, and lists P2 as unmatched, and not ACME/7.
+
+    ann /lines --json '{"id": "B-3", "date": "2027-01-05", "amount": 700}'
+    ann /matches --json '{"line": "B-3", "invoices": ["P2"]}'
+    ann /invoices/ACME%2F7       # "outstanding":0.00
+
+If the second payment were short too, you'd split P2 in the same way.
+
 ## The API
 
 | Request | What it does |
@@ -41,21 +59,27 @@ This matches a deposit to two invoices less a fee, locks the month, and then rev
 | `GET /lines` | Lists them by id. It takes `unmatched=true`, `limit`, and `from`, which is the last page's `next` |
 | `GET /lines/ID`, `DELETE /lines/ID` | Shows one, or deletes one that's unmatched and in an open month |
 | `/invoices`, `/fees` | The same four, for invoices and for fees |
+| `POST /invoices/ID/split` | Splits an unmatched invoice into `{parts}`, 2 to 100 of `{id, amount}` that have its sign and add up to it. `GET` shows the split |
+| `DELETE /invoices/ID/split` | Undoes a split that's in an open month, if no part is matched or split |
 | `POST /statements` | Imports up to 10,000 lines, or 8 MiB, from CSV with those four columns |
 | `POST /matches` | Matches `{line, invoices, fees}`, given by their ids |
 | `GET /matches/ID`, `DELETE /matches/ID` | Shows a match, or undoes one in an open month |
 | `POST /matches/ID/reversal` | Reverses a locked match, with `{reason}`. `GET` shows the reversal |
 | `GET /months` | Who locked each month and when, and which is next to lock |
-| `GET /months/2026-11/report` | Its totals, lines, matches and reversals, and what was unmatched at its end |
+| `GET /months/2026-11/report` | Its totals, lines, matches, reversals and splits, and what was unmatched at its end |
 | `POST /months/2026-11/lock` | Locks it, for an owner. Send the report's `ETag` in `If-Match` to lock only what you reviewed |
 
 - An amount is a JSON number of whole cents, such as 291.30, of less than ten billion. A deposit is
   positive and a withdrawal negative. Fees are positive, and are subtracted from invoices. A credit
   note or a supplier's bill is a negative invoice, and a refunded fee is a negative fee.
-- There are no partial payments. Record each installment as an invoice of its own.
+- A `/` in an id is sent as `%2F` in a path.
+- Each part of a split is an invoice, which can be matched or split again, but not deleted. The whole
+  can't be matched or deleted, and its parts take its place in the unmatched lists.
+- An invoice shows the one that it's `part_of`, its own `parts`, and what's `outstanding`. That's zero
+  if it's matched, the sum of what's outstanding on its parts if it's split, and otherwise its amount.
 - Months lock in order once they've ended, starting with that of the earliest statement line.
 - A refusal is `{error, message}`. It's 409 for a conflict, such as `matched` or `locked`, and 422
-  for a match that can't be right, such as `unbalanced`.
+  for a match or a split that can't be right, such as `unbalanced`.
 - Send an `Idempotency-Key` header to make a write safe to retry for a day.
 
 ## What's proved
@@ -68,42 +92,55 @@ sign-in gives. They say nothing about a request that panics or runs out of time 
 - A saved match has one line, counts nothing twice, and its invoices less its fees equal that line
   to the cent, at the amounts that were recorded.
 - No line, invoice or fee is in two live matches, and it only ever names a live match that lists it.
+- A split's parts are new invoices, with the whole's date, description and sign, and add up to it to
+  the cent. They're added and removed only with the split. A split invoice is never in a live match,
+  and is never removed.
 - The report that's saved with a lock is never changed or removed, and a locked month never reopens.
-  No entry or match is added to it, altered or removed, though its entries can still be matched and
-  freed.
+  No entry, match or split is added to it, altered or removed, though its entries can still be
+  matched, freed or split in a later month.
 - Only a lock closes a month, and only an owner's request makes one. Months lock one at a time, in
   order from that of the earliest statement line, and only after they end.
 - A reversal cancels a locked match, once, in the earliest open month, and is never changed or
   removed. The match then holds none of its entries.
-- An entry is booked in its date's month, and a match in its line's, or in the earliest open month
-  if that one is closed.
-- A match, a reversal or a lock is saved with the name of whoever made it, and the time.
+- An entry is booked in its date's month, a match in its line's and a split in its invoice's, or in
+  the earliest open month if that one is closed. A part is booked with its split.
+- A match, a reversal, a split or a lock is saved with the name of whoever made it, and the time.
 
 **These hold for every route too, but aren't checked as the server runs.**
 
 - A lock saves that month's own report, as it read just before. Only the report's heading is checked
   at run time, since making it twice would slow down a lock.
 - At the end of any month, past or future, no entry is in two live matches.
+- No live match lists an invoice that has a part, so an invoice and a part of it, at any depth, are
+  never both in live matches.
+- A split invoice's parts are booked by the end of an open month just if the invoice is.
 - No month is skipped after the first lock, and every statement line in a closed month is in a month
   that has a saved report.
 - Every route but `GET /healthz` needs a token.
 
 **Reports.**
 
-- An open month's report lists all the lines, matches and reversals that are booked in it, and no
-  others. Its unmatched lists have all the entries that were booked by its end and were then in no
-  live match, and no others. No entry is in two of its matches.
-- Each of those is shown with its saved amounts, dates, month, description or reason, and who made
-  it and when. The totals, the order, `reversed_in`, and that no row is repeated are only tested.
+- An open month's report lists all the lines, matches, reversals and splits that are booked in it,
+  and no others. Its unmatched lists have all the entries that were booked by its end and were then
+  neither split nor in a live match, and no others. No entry is in two of its matches.
+- Its total of unmatched invoices is the sum of that list, which has no invoice that has a part.
+- Each of those is shown with its saved amounts, dates, month, description or reason, `part_of`, and
+  who made it and when. The other totals, the order, `reversed_in`, and that no row is repeated are
+  only tested.
 - When the report route sends a report, it's that one for an open month, and the saved one for a
   locked month, unchanged. That it does send one, and looks in the latest books, is only tested.
 
+**What's outstanding** is worked out as the API above says, at any depth. That this finishes, and that
+the routes send its answer, is only tested.
+
 **Good requests are accepted.** Recording or deleting an entry, making, undoing or reversing a
-match, and locking a month are each refused by the books only for these reasons: an id is taken or
-unknown, an entry is matched or listed twice, the match doesn't net or is already reversed, its month
-is locked or has to be, or the lock isn't an owner's, or is early or out of turn. An entry, a match
-or a reversal is saved with just the details, entries or reason that were given. These proofs start
-after the route has read the request, and stop before If-Match and the store's limits.
+match, making or undoing a split, and locking a month are each refused by the books only for these
+reasons: an id is taken or unknown, an entry is matched, split or listed twice, a part is to be
+deleted, is zero or has the wrong sign, the match or the split doesn't add up, the match is already
+reversed, there's no split to undo, its month is locked or has to be, or the lock isn't an owner's, or
+is early or out of turn. An entry, a match, a reversal or a split is saved with just the details,
+entries, reason or parts that were given. These proofs start after the route has read the request,
+and stop before If-Match and the store's limits.
 
 What's proved of the books as a whole is true of empty books, and is kept by every change. Nothing
 checks it of the data that's loaded at startup.
@@ -115,6 +152,7 @@ checks it of the data that's loaded at startup.
   refusal, the model only knows that there is one.
 - Sign-in, and that no reply to a stranger depends on what's in the books.
 - CSV import, paging, the limits on sizes, and that If-Match locks only what was reviewed.
+- That books from before splits still open, with their locked reports unchanged.
 - That nothing acknowledged is lost or doubled, under simulated races, crashes, power cuts and full
   disks, and with a race and a kill on the built server.
 
