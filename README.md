@@ -14,7 +14,7 @@ Each list has `name:token` pairs, separated by commas. Use long random tokens, a
 them. `HOST` (127.0.0.1), `PORT` (8080) and `DATA` (data/) say where it listens and saves. Behind a
 proxy, list its public names in `HOSTS`. After the first start, set `DATA_THERE=1`, or a server that
 can't find its data starts with empty books. Books from before splits open as they are, but the older
-version won't start on books that have had a split.
+version won't start on books that have a split.
 
 This matches a deposit to two invoices less a fee, locks the month, and then reverses the match:
 
