@@ -1,7 +1,10 @@
 # Notes
 
 ## Open questions about the spec
-None.
+- Should a correction ever change the amount of an entry that's in a live match, is split or is a
+  part? The ticket for corrections says that they work on any entry in an open month, and keep its
+  match and parts. But one new amount there would break rule 1 or rule 8, so it's refused. Undo the
+  match or the split first, or reverse a locked match. The description can still be corrected.
 
 ## Rules that must always hold
 1. A match's invoices, less its fees, come to its statement line's amount, to the cent.
@@ -19,6 +22,8 @@ None.
    unmatched total counts both an invoice and a part of it.
 9. An invoice and a part of it, at any depth, are never both in live matches, even when one
    bookkeeper splits it as another matches it.
+10. A correction changes only the fields that were given, of the one entry that was named.
+11. An entry that's booked in a closed month is never corrected.
 
 ## Other rules
 - Owners can do all that bookkeepers can, and anyone signed in may undo or reverse anyone's match,
@@ -27,14 +32,20 @@ None.
 - Lines, invoices and fees each have their own ids, which are case-sensitive. An id is 1 to 100 ASCII
   letters, digits, inner spaces or `-_.:#/+`, with no `.` or `..` between slashes.
 - A description or a reason is at most 500 bytes, and a JSON body at most 256 KiB.
-- An entry can't be edited. Delete it and record it again, while its month is open.
+- Anyone signed in may correct an entry's amount or description while its month is open. A wrong id
+  or date takes deleting the entry and recording it again.
+- A correction in a closed month gets `locked`, even if it would change nothing. In an open month, a
+  new amount gets `part` for a part, or else `split` or `matched`. The amount that it already has is
+  accepted. A null is a bad value, and a bad body gets 400 before the entry is looked up.
+- A reversed match still shows the amounts that it was made with, after its entries are corrected.
+- An import compares its rows with the corrected lines, so a statement with the old values is refused.
 - An entry that turns up after its month is locked keeps its date, and is booked in the earliest open
   month.
 - A wrong entry in a locked month can't be voided, and keeps its id. Offset it with an invoice or a
   fee, and match them. Every match needs a line, so for a wrong invoice or fee that takes a line of
   zero. A bank's corrected statement is refused until the changed row is taken out or given a new id.
-- The books don't show what was undone or deleted in an open month, and any bookkeeper may do it.
-  Only the server's log says who did.
+- The books don't show what was undone, deleted or corrected in an open month, and any bookkeeper may
+  do it. Only the server's log says who did.
 - An amount may be zero, and a line of zero may be matched with no items.
 - An import is all or nothing. It skips a line that's already there with the same details, and is
   refused if an id has other details or is in the file twice.
@@ -51,7 +62,8 @@ None.
   month or after it.
 - A reversal can't be undone. Match the items again instead.
 - A split is booked in its invoice's month, or in the earliest open one if that's closed. Its parts
-  are booked with it, and have the whole's date and description.
+  are booked with it, and have the whole's date. They start with its description, and after that
+  each is corrected by itself.
 - No part is zero or has the other sign, so an invoice of zero can't be split.
 - Deleting a part gets `part`, even if it's also split, matched or locked. Deleting any other split
   invoice gets `split`, even in a locked month.
