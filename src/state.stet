@@ -115,6 +115,18 @@ fn State.is_joined_only_by_parts(self, before: State, match_id: Str, made: Match
   @entries.all_changes(before.entries, (key, _, now) => now?.match_id != match_id or keys.has(key))
 }
 
+fn is_corrected(was: Entry?, now: Entry?) -> Bool {
+  was is not none and now is not none and was?.details != now?.details
+}
+
+// Whether two versions of an entry differ in nothing but their amount and description.
+fn keeps_its_place(was: Entry?, now: Entry?) -> Bool {
+  was is some(old_entry)
+    and now is some(entry)
+    and entry.details.date == old_entry.details.date
+    and entry == Entry { ..old_entry, details: entry.details }
+}
+
 // The split that one version of an entry has, unless the other version has it too.
 fn split_only_in(entry: Entry?, other: Entry?) -> Split? {
   if entry?.split == other?.split { none } else { entry?.split }
@@ -139,12 +151,35 @@ pub State is saved_state.Stored {
     // A new table won't compile until it's listed here.
     State { entries, matches, reversals, locks, open_from } = after
 
-    details_fixed = entries.all_changes(before.entries, (_, was, now) => {
-      was is none or now is none or was?.details == now?.details
+    corrects_one = entries.all_changes(before.entries, (key, was, now) => {
+      not is_corrected(was, now)
+        or (keeps_its_place(was, now)
+          and entries.all_changes(before.entries, (other, _, _) => other == key))
     })
 
-    kept_details_fixed = tx.keeps_rule("an entry's details are never overwritten", details_fixed)
-    proved require kept_details_fixed
+    kept_corrects_one =
+      tx.keeps_rule("a correction changes only one entry's amount or description", corrects_one)
+    proved require kept_corrects_one
+
+    corrects_open = entries.all_changes(before.entries, (_, was, now) => {
+      not is_corrected(was, now) or (was is some(entry) and after.is_open(entry.month))
+    })
+
+    kept_corrects_open =
+      tx.keeps_rule("an entry in a closed month is never corrected", corrects_open)
+    proved require kept_corrects_open
+
+    // A match or a split is only added up when it's made, so this is what keeps it right.
+    amounts_fixed = entries.all_changes(before.entries, (_, was, now) => {
+      was is not some(entry)
+        or now is none
+        or now?.details.amount == entry.details.amount
+        or (entry.match_id is none and entry.split is none and entry.part_of is none)
+    })
+
+    kept_amounts_fixed =
+      tx.keeps_rule("an entry that's matched, split or a part keeps its amount", amounts_fixed)
+    proved require kept_amounts_fixed
 
     balances = matches.all_changes(before.matches, (_, _, now) => {
       now is not some(made) or matching.is_balanced(made.parts)

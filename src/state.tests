@@ -83,7 +83,7 @@ test "a match has to net to its line, at its entries' own amounts" {
   expect broken_by(state => state.force_match([], amount: 0)).contains("holds each of its parts")
   expect broken_by(state => {
     _ = state.entries.update(Kind.invoice.key("feb"), entry => { entry.details.amount = 11 })
-  }).contains("never overwritten")
+  }).contains("keeps its amount")
 }
 
 test "nothing is in two live matches" {
@@ -228,15 +228,17 @@ test "a match has exactly one line" {
   expect broken_by(state => state.matches.insert("new", made)).contains("has one line")
 }
 
-test "an entry keeps its date and its description, and stays in its live match" {
-  expect broken_by(state => {
-    _ = state.entries.update(Kind.fee.key("jan"), entry => {
-      entry.details = each(
-        Details { ..entry.details, date: january.last_day() },
-        Details { ..entry.details, description: "edited" },
-      )
-    })
-  }).contains("never overwritten")
+test "a locked entry keeps its details, and an entry stays in its live match" {
+  locked = details(january, 10)
+  for (edited, rule) in [
+    (Details { ..locked, date: january.last_day() }, "amount or description"),
+    (Details { ..locked, description: "edited" }, "never corrected"),
+    (Details { ..locked, amount: 11 }, "never corrected"),
+  ] {
+    expect broken_by(state => {
+      _ = state.entries.update(Kind.fee.key("jan"), entry => { entry.details = edited })
+    }).contains(rule)
+  }
 
   expect broken_by(
     state => state.set_holder(each(Kind.line, Kind.invoice), each("jan", "feb"), none)
@@ -393,4 +395,41 @@ test "a split is booked in just one month, and signed by whoever made it" {
       whole.split = whole.split.map(split => Split { ..split, by, at })
     })
   }).contains("a split says who")
+}
+
+fn State.force_description(edit self, id: Str) {
+  @change_invoice(id, entry => { entry.details.description = "edited" })
+}
+
+fn State.force_amount(edit self, id: Str) {
+  @change_invoice(id, entry => { entry.details.amount = 11 })
+}
+
+test "a correction changes one entry, and only its amount or description" {
+  expect broken_by(state => state.force_amount("free")) == ""
+  for change in 0..5 {
+    expect broken_by(state => {
+      state.force_description("feb")
+      match change {
+        0 => state.change_invoice("feb", entry => { entry.details.date = february.last_day() })
+        1 => state.change_invoice("feb", entry => { entry.month = march })
+        2 => state.set_holder(:invoice, "feb", none)
+        3 => state.force_description("free")
+        else => state.entries.remove(free_invoice())
+      }
+    }).contains("only one entry's amount or description")
+  }
+}
+
+test "a lock can't correct an entry on the way" {
+  expect broken_by(state => {
+    state.force_lock(february)
+    state.force_amount("free")
+  }).contains("never corrected")
+}
+
+test "an entry that's matched, split or a part may get a new description, but not a new amount" {
+  id = each("feb", "free", "a")
+  expect broken_by(state => state.force_description(id), from: with_split()) == ""
+  expect broken_by(state => state.force_amount(id), from: with_split()).contains("keeps its amount")
 }
