@@ -4,7 +4,7 @@ import error
 import time { YearMonth }
 import server/saved_state { Tx }
 import ./access
-import ./entry { Amount, Description, Details, Entry, EntryKey, Kind }
+import ./entry { Amount, Correction, Description, Details, Entry, EntryKey, Kind }
 import ./matching { Match, Part, Reversal }
 import ./reports
 import ./splitting { Split, SplitPart }
@@ -22,6 +22,35 @@ pub fn add_entry(edit state: State, key: EntryKey, details: Details) -> Entry {
   entry = Entry { details, month: state.booking_month(details.date.year_month()) }
   state.entries.insert(key, entry)
   entry
+}
+
+// Returns the entry as it now is.
+pub fn correct_entry(edit state: State, key: EntryKey, correction: Correction) -> Entry {
+  var entry = error.found(state.entries.get(key))
+  if not state.is_open(entry.month) { fail error.conflict("Its month is locked.", code: "locked") }
+  if correction.amount is some(amount) and amount != entry.details.amount {
+    check_amount_can_change(entry)
+    entry.details.amount = amount
+  }
+
+  if correction.description is some(description) { entry.details.description = description }
+  state.entries.put(key, entry)
+  entry
+}
+
+// A match or a split adds up to the cent, so it no longer would if one of its amounts changed.
+fn check_amount_can_change(entry: Entry) {
+  if entry.part_of is not none {
+    fail error.conflict("It's a part of an invoice, so its amount can't change.", code: "part")
+  }
+
+  if entry.split is not none {
+    fail error.conflict("It's split into parts, so its amount can't change.", code: "split")
+  }
+
+  if entry.match_id is not none {
+    fail error.conflict("It's in a live match, so its amount can't change.", code: "matched")
+  }
 }
 
 pub fn delete_entry(edit state: State, key: EntryKey) {

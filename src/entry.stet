@@ -55,6 +55,10 @@ pub fn NewEntry.details(self) -> Details {
   Details { date: @date, amount: @amount, description: @description }
 }
 
+// What a client wants to change in an entry. A field that's left out stays as it is.
+pub data Correction { amount: Amount? = none, description: Description? = none }
+pub Correction is Json { null_is_none = false }
+
 test "an id has one spelling, and can go in a path" {
   expect is_id(each("7", "INV-001", "#1001", "2027/04 b"))
   expect not is_id(

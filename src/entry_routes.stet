@@ -4,7 +4,7 @@ import json { Json }
 import server/http { Created, Reply, Request, Response, SignedIn, WithSlashes }
 import server/verbs { Verbs }
 import ./books
-import ./entry { Kind, NewEntry }
+import ./entry { Correction, Kind, NewEntry }
 import ./owed
 import ./state { database }
 import ./views { EntryView }
@@ -13,6 +13,7 @@ pub fn add_routes(edit router: http.Router<Text>) {
   router.write("POST /:collection", add)
   router.read("GET /:collection", list)
   router.read("GET /:collection/:id*", show)
+  router.write("PATCH /:collection/:id*", correct)
   router.write("DELETE /:collection/:id*", delete)
 }
 
@@ -73,6 +74,24 @@ fn show(_: SignedIn<Text>, request: Request, collection: Collection, id: WithSla
     entry = error.found(state.entries.get(collection.kind.key(id.text)))
     var known: owed.Known = Map()
     views.of_entry(state, collection.kind, id.text, entry, edit known)
+  })
+}
+
+fn correct(
+  caller: SignedIn<Text>,
+  request: Request,
+  collection: Collection,
+  id: WithSlashes,
+  correction: Correction,
+) -> Response {
+  if correction.amount is none and correction.description is none {
+    fail error.bad_request("Give an amount, a description or both.")
+  }
+
+  database.write(request, caller, (state, _) => {
+    entry = books.correct_entry(edit state, collection.kind.key(id.text), correction)
+    var known: owed.Known = Map()
+    http.json_of(200, views.of_entry(state, collection.kind, id.text, entry, edit known))
   })
 }
 
