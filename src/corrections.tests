@@ -1,5 +1,6 @@
 // Scenes about correcting an entry.
 import json
+import tasks
 import server/scenarios { Reply, anonymous, kill, start }
 import ./desk {
   add_match, is_refused, lock, person, record, record_january, report, split, with_server,
@@ -169,5 +170,157 @@ test "a new amount can't unbalance a split, at any depth" {
     }
 
     expect every_entry() == before
+  })
+}
+
+test "each field takes just what it takes on a new entry" {
+  with_server(() => {
+    record("/fees", "F", "2027-01-15", "1")
+    amounts = ["0", "-9999999999.99", "-10000000000", "1e2", "1.500", "0.001", `"5"`, "null", "[]"]
+    descriptions: List<Text> = [
+      `" a "`,
+      json.quote("é".repeat(250)),
+      json.quote("é".repeat(251)),
+      "5",
+      "null",
+    ]
+    fields = amounts.map(amount => "\"amount\":{amount},\"description\":\"\"")
+      + descriptions.map(description => "\"amount\":2,\"description\":{description}")
+    for n, sent in fields {
+      added = person("ann").post("/fees", "\{\"id\":\"{n}\",\"date\":\"2027-01-15\",{sent}}")
+      corrected = try_correct("/fees/F", "\{{sent}}")
+      expect (added.status(), corrected.status()) is (201, 200) | (400, 400)
+      if added.status() == 400 { continue }
+      for name in ["amount", "description"] {
+        expect corrected.json_at(name) == added.json_at(name)
+      }
+    }
+
+    for body in [
+      "",
+      "null",
+      "[]",
+      `{"amount":null}`,
+      `{"id":"F","amount":5}`,
+      `{"month":null,"amount":5}`,
+    ] {
+      expect try_correct(each("/fees/F", "/fees/missing"), body).status() == 400
+    }
+  })
+}
+
+test "a closed month refuses every correction, even one that would change nothing" {
+  with_server(() => {
+    record_january()
+    record("/invoices", "early", "2026-12-04", "100")
+    split("early", [("a", "40"), ("b", "60")])
+    _ = add_match(desk.january_match)
+    lock("2027-01")
+    before = every_entry()
+    for path in ["/lines/L1", "/invoices/I1", "/invoices/early", "/invoices/a"] {
+      for body in [`{"amount": 100}`, `{"amount": 1}`, `{"description": ""}`] {
+        expect is_refused(try_correct(path, body), 409, "locked")
+      }
+    }
+
+    expect every_entry() == before
+  })
+}
+
+test "a closed invoice's parts are corrected while their own month is open" {
+  with_server(() => {
+    record_january()
+    lock("2027-01")
+    january = report("2027-01").body
+    split("I1", [("a", "40"), ("b", "60")])
+    expect correct("/invoices/a", `{"description": "Deposit"}`).text_at("part_of") == "I1"
+    expect is_refused(try_correct("/invoices/I1", `{"description": "Acme"}`), 409, "locked")
+    expect report("2027-02").contains("Deposit") and report("2027-01").body == january
+  })
+}
+
+test "an open month's invoice that's in a locked match takes a new amount only after a reversal" {
+  with_server(() => {
+    record("/lines", "L", "2027-01-15", "10")
+    record("/invoices", "I", "2027-02-04", "10")
+    match_id = add_match(`{"line":"L","invoices":["I"]}`)
+    lock("2027-01")
+    january = report("2027-01").body
+    _ = correct("/invoices/I", `{"description": "Acme"}`)
+    expect is_refused(try_correct("/invoices/I", `{"amount": 12}`), 409, "matched")
+
+    expect person("ann").post("/matches/{match_id}/reversal", `{}`).status() == 201
+    _ = correct("/invoices/I", `{"amount": 12}`)
+    february = report("2027-02")
+    expect february.json_at("totals.unmatched_invoices") == "12.00"
+    expect february.json_at("reversals.0.reverses.invoices.0.amount") == "10.00"
+    expect report("2027-01").body == january
+  })
+}
+
+test "two bookkeepers who correct different fields at once both keep their change" {
+  with_server(() => {
+    record("/fees", "F", "2027-01-15", "1")
+    bodies = [`{"amount": 2}`, `{"description": "Card"}`]
+    replies = simulate(only: [], () => tasks.map_index(2, i => try_correct("/fees/F", bodies[i])))
+    expect replies.all(reply => reply.status() == 200)
+    fee = get("/fees/F")
+    expect fee.json_at("amount") == "2.00" and fee.text_at("description") == "Card"
+  })
+}
+
+test "when a new amount races with a match or a split, one of them is refused" {
+  with_server(() => {
+    record("/invoices", "I", "2027-01-04", "10")
+    record("/lines", "L", "2027-01-15", "10")
+    (path, body) = each(
+      ("/matches", Text(`{"line":"L","invoices":["I"]}`)),
+      ("/invoices/I/split", desk.split_json([("a", "4"), ("b", "6")])),
+    )
+    (corrected, used) = simulate(only: [], () => {
+      tasks.all(
+        () => try_correct("/invoices/I", `{"amount": 12}`),
+        () => person("ann").post(path, body),
+      )
+    })
+
+    expect (corrected.status(), used.status()) is (200, 422) | (409, 201)
+    expect get("/invoices/I").json_at("amount")
+      == if used.status() == 201 { "10.00" } else { "12.00" }
+  })
+}
+
+test "a correction that races with a lock is in its report, or is refused" {
+  with_server(() => {
+    record_january()
+    (corrected, _) = simulate(only: [], () => {
+      tasks.all(() => try_correct("/fees/F1", `{"amount": 9}`), () => lock("2027-01"))
+    })
+
+    amount = get("/fees/F1").json_at("amount")
+    expect (corrected.status(), amount[..]) is (200, "9.00") | (409, "8.70")
+    expect report("2027-01").json_at("totals.unmatched_fees") == amount
+  })
+}
+
+fn correct_once() -> Reply {
+  person("ann")
+    .with_header("idempotency-key", "slip")
+    .patch("/fees/F", `{"amount": 2, "description": "Card"}`)
+}
+
+test "whatever fails, a correction is saved whole or not at all, and a retry undoes no later one" {
+  set_time_limit(120s)
+  with_server(() => {
+    record("/fees", "F", "2027-01-15", "1")
+    before = get("/fees/F").body
+    first = simulate(() => correct_once())
+    after = get("/fees/F").body
+    retried = correct_once()
+    expect retried.json_at("amount") == "2.00" and retried.text_at("description") == "Card"
+    expect after == retried.body or (after == before and first.end is not :status(200))
+
+    _ = correct("/fees/F", `{"amount": 3}`)
+    expect correct_once().body == retried.body and get("/fees/F").json_at("amount") == "3.00"
   })
 }
