@@ -19,6 +19,11 @@ fn take_step(edit state: State, tx: Tx, step: Step, new_id: Str) fails error.Err
 
       _ = add_entry(edit state, sent.kind.key(sent.id), details)
     }
+    :correct(kind, id, fix) => {
+      var correction = Correction { description: fix.description }
+      if fix.amount is some(dollars) { correction.amount = Money(dollars) }
+      _ = correct_entry(edit state, kind.key(id), correction)
+    }
     :delete(kind, id) => delete_entry(edit state, kind.key(id))
     :add_match(wanted) => {
       items = wanted.invoices.map(id => Pick { kind: :invoice, id, field: "" })
@@ -54,7 +59,7 @@ fn attempt(edit state: State, step: Step, stamp: Stamp, new_id: Str) -> Bool {
 test "the books allow what the model does, and report what it does" (seed: u16) {
   var state = State {}, expected = Model(), rng = random.new(seed)
   start = month_of(last_ended + 1).first_day().start_of_day()
-  for n in 0..320 {
+  for n in 0..360 {
     step = expected.draw_step(edit rng)
     stamp = Stamp { by: model.draw_person(edit rng), at: start + 1m * n }
     new_id = "m{n.zero_pad(3)}"  // The store's ids rise too.

@@ -18,6 +18,7 @@ fn send(client: TestClient, step: Step) -> Reply {
         .put("description", sent.description)
       client.post("/{sent.kind.name}s", body.finish())
     }
+    :correct(kind, id, fix) => client.patch("/{kind.name}s/{id}", json.encode(fix))
     :delete(kind, id) => client.delete("/{kind.name}s/{id}")
     :add_match(wanted) => client.post("/matches", json.encode(wanted))
     :undo(id) => client.delete("/matches/{id}")
@@ -54,10 +55,10 @@ test "the server accepts what the model does, and every read shows what it does"
   set_time_limit(120s)
   with_server(() => {
     var expected = Model(), rng = random.new(seed)
-    for n in 0..320 {
+    for n in 0..360 {
       step = expected.draw_step(edit rng)
       take_step(edit expected, step, model.draw_person(edit rng))
-      if n % 80 != 79 { continue }
+      if n % 90 != 89 { continue }
       power_loss()
       move_clock(1h)
       start([])

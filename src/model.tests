@@ -17,6 +17,7 @@ pub data Stamp { by: Text, at: Moment }
 pub data Sent { kind: Kind, id: Text, dollars: Int, month: Int, day: Int, description: Text }
 pub data Wanted { line: Text, invoices: List<Text>, fees: List<Text> }
 pub Wanted is json.Json
+pub data Fix is json.Json { amount: Int?, description: Text? }
 pub data Share is json.Json { id: Text, amount: Int }
 
 pub fn Sent.date(self) -> time.Date {
@@ -25,6 +26,7 @@ pub fn Sent.date(self) -> time.Date {
 
 pub type Step =
   | add(Sent)
+  | correct(Kind, Text, Fix)
   | delete(Kind, Text)
   | add_match(Wanted)
   | undo(Text)
@@ -89,6 +91,7 @@ fn Model.outstanding(self, entry: Recorded) -> Int {
 pub fn Model.apply(edit self, step: Step, stamp: Stamp, new_id: Str) -> Bool {
   match step {
     :add(sent) => @add(sent)
+    :correct(kind, id, fix) => @correct(kind, id, fix)
     :delete(kind, id) => @delete(kind, id)
     :add_match(wanted) => @add_match(new_id, wanted, stamp)
     :undo(id) => @undo(id)
@@ -103,6 +106,45 @@ fn Model.add(edit self, sent: Sent) -> Bool {
   if @find(sent.kind, sent.id) is not none { return false }
   @entries.push(Recorded { sent, month: max(sent.month, @first_open()) })
   true
+}
+
+// This makes the correction in a copy, and keeps it only if everything there still adds up.
+fn Model.correct(edit self, kind: Kind, id: Str, fix: Fix) -> Bool {
+  entry = @find(kind, id) else return false
+  if entry.month < @first_open() { return false }
+  var corrected = copy entry, after = copy self
+  corrected.sent.dollars = fix.amount else entry.sent.dollars
+  corrected.sent.description = fix.description else entry.sent.description
+  after.replace(entry, corrected)
+  if not after.adds_up() { return false }
+  self = after
+  true
+}
+
+// A reversed match is history, so it keeps its entries as they were.
+fn Model.replace(edit self, was: Recorded, now: Recorded) {
+  @entries = replaced(@entries, was, now)
+  for edit made in @matches {
+    if made.reversal is none { made.members = replaced(made.members, was, now) }
+  }
+
+  for edit split in @splits {
+    if split.whole == was { split.whole = now }
+    split.parts = replaced(split.parts, was, now)
+  }
+}
+
+fn replaced(entries: [Recorded], was: Recorded, now: Recorded) -> List<Recorded> {
+  entries.map(entry => if entry == was { now } else { entry })
+}
+
+fn Model.adds_up(self) -> Bool {
+  @splits.all(split => split.parts.sum(part => part.sent.dollars) == split.whole.sent.dollars)
+    and @matches.all(made => {
+      made.members.sum(
+        entry => entry.sent.dollars * if entry.sent.kind is :invoice { 1 } else { -1 }
+      ) == 0
+    })
 }
 
 fn Model.delete(edit self, kind: Kind, id: Str) -> Bool {
@@ -215,7 +257,7 @@ pub fn Model.draw_step(self, edit rng: random.Rng) -> Step {
   month = 1 + rng.below(last_ended + 1)
   match_id = rng.choice(@matches.map(made => made.id)) else "none"
   words = "note {rng.below(1000)}"
-  match rng.below(31) {
+  match rng.below(35) {
     0..=3 => {
       var dollars = [1, 1, 1, 2, -1, 0][rng.below(6)]
       if kind is :invoice and rng.below(2) == 0 { dollars *= 4 }
@@ -234,6 +276,17 @@ pub fn Model.draw_step(self, edit rng: random.Rng) -> Step {
       lines = @entries.filter(entry => entry.sent.kind is :line and entry.sent.dollars == dollars)
       line = rng.choice(lines.map(entry => entry.sent.id)) else id
       :add_match(Wanted { line, invoices: [invoice], fees: [] })
+    }
+    20..=23 => {
+      var fix = Fix { amount: [1, 1, 2, 4, -1, 0][rng.below(6)], description: words }
+      match rng.below(4) {
+        0 => fix.amount = none
+        1 => fix.description = none
+        2 => fix.description = ""
+        else => {}
+      }
+
+      :correct(kind, if kind is :invoice { @draw_invoice(edit rng) } else { id }, fix)
     }
     else => {
       var wanted = Wanted { line: id, invoices: [], fees: [] }
@@ -401,6 +454,7 @@ fn lock_json(month: Int, stamp: Stamp) -> Text {
 pub fn Model.reply(self, step: Step) -> Text? {
   match step {
     :add(sent) => @entry_json(try @find(sent.kind, sent.id))
+    :correct(kind, id, _) => @entry_json(try @find(kind, id))
     :add_match(_) => (try @matches.last()).json()
     :reverse(id, _) => (try @matches.first_where(made => made.id == id)).reversal_json()
     :lock(month) => lock_json(month, try @locked.get(month))
