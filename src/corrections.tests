@@ -258,6 +258,17 @@ test "an open month's invoice that's in a locked match takes a new amount only a
   })
 }
 
+test "a match or a split can't be corrected" {
+  with_server(() => {
+    record_january()
+    record("/invoices", "I", "2027-01-04", "10")
+    split("I", [("a", "4"), ("b", "6")])
+    for path in ["/matches/{add_match(desk.january_match)}", "/invoices/I/split"] {
+      expect try_correct(path, `{"amount": 5}`).status() == 405
+    }
+  })
+}
+
 test "two bookkeepers who correct different fields at once both keep their change" {
   with_server(() => {
     record("/fees", "F", "2027-01-15", "1")

@@ -13,8 +13,12 @@ pub fn add_routes(edit router: http.Router<Text>) {
   router.write("POST /:collection", add)
   router.read("GET /:collection", list)
   router.read("GET /:collection/:id*", show)
-  router.write("PATCH /:collection/:id*", correct)
   router.write("DELETE /:collection/:id*", delete)
+
+  // One route for all three would also take PATCH /matches/ID, which has to get 405.
+  router.write("PATCH /lines/:id*", correct_line)
+  router.write("PATCH /invoices/:id*", correct_invoice)
+  router.write("PATCH /fees/:id*", correct_fee)
 }
 
 // The first part of a path.
@@ -77,11 +81,38 @@ fn show(_: SignedIn<Text>, request: Request, collection: Collection, id: WithSla
   })
 }
 
+fn correct_line(
+  by: SignedIn<Text>,
+  request: Request,
+  id: WithSlashes,
+  body: Correction,
+) -> Response {
+  correct(by, request, :line, id.text, body)
+}
+
+fn correct_invoice(
+  by: SignedIn<Text>,
+  request: Request,
+  id: WithSlashes,
+  body: Correction,
+) -> Response {
+  correct(by, request, :invoice, id.text, body)
+}
+
+fn correct_fee(
+  by: SignedIn<Text>,
+  request: Request,
+  id: WithSlashes,
+  body: Correction,
+) -> Response {
+  correct(by, request, :fee, id.text, body)
+}
+
 fn correct(
   caller: SignedIn<Text>,
   request: Request,
-  collection: Collection,
-  id: WithSlashes,
+  kind: Kind,
+  id: Str,
   correction: Correction,
 ) -> Response {
   if correction.amount is none and correction.description is none {
@@ -89,9 +120,9 @@ fn correct(
   }
 
   database.write(request, caller, (state, _) => {
-    entry = books.correct_entry(edit state, collection.kind.key(id.text), correction)
+    entry = books.correct_entry(edit state, kind.key(id), correction)
     var known: owed.Known = Map()
-    http.json_of(200, views.of_entry(state, collection.kind, id.text, entry, edit known))
+    http.json_of(200, views.of_entry(state, kind, id, entry, edit known))
   })
 }
 

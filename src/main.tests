@@ -59,7 +59,9 @@ test "no reply to a stranger depends on what's in the books" {
       _ = stranger.post("/statements", "id,date,amount\nL1,2027-01-15,1", :text)
       _ = stranger.post("/invoices/I1/split", split_json([("P3", "40"), ("P4", "60")]))
       _ = stranger.delete("/invoices/I4/split")
-      _ = stranger.patch("/invoices/I4", `{"description":"Acme"}`)
+      for path in ["/lines/L1", "/invoices/I4", "/fees/F1"] {
+        _ = stranger.patch(path, `{"description":"Acme"}`)
+      }
     }
 
     worlds.also_get(["/healthz", "/lines/L1", "/invoices/I4/split", "/months/2027-01/report"])
@@ -155,7 +157,10 @@ fn set_up(name: Str) -> Customer {
   record("/invoices", "{name}-whole", date, "5")
   split("{name}-whole", [("{name}-a", "2"), ("{name}-b", "3")])
   expect ann.get("/invoices/{name}-whole/split").status() == 200
-  expect ann.patch("/fees/{name}-3", `{"amount":2,"description":"Card"}`).status() == 200
+  for collection in ["lines", "invoices", "fees"] {
+    expect ann.patch("/{collection}/{name}-3", `{"description":"Acme"}`).status() == 200
+  }
+
   _ = report(date.first_bytes(7))
   Customer { people: [olga, ann], refused: [(ann, "POST /months/*")] }
 }
