@@ -26,7 +26,33 @@ pub fn add_entry(edit state: State, key: EntryKey, details: Details) -> Entry {
 
 // Returns the entry as it now is.
 pub fn correct_entry(edit state: State, key: EntryKey, correction: Correction) -> Entry {
+  claim succeeds
+    == ((old state).entries.row(key) is some(known)
+      and known.month >= old state.open_from
+      and (correction.amount is none
+        or correction.amount == known.details.amount
+        or (known.match_id is none and known.split is none and known.part_of is none)))
+  claim if succeeds {
+    state.entries.row(key) == result
+      and (old state).entries.row(key) is some(was)
+      and result == Entry { ..was, details: result.details }
+      and result.details.date == was.details.date
+      and result.details.amount == (correction.amount else was.details.amount)
+      and result.details.description == (correction.description else was.details.description)
+  }
+
+  claim state.entries.differs_only_at((old state).entries, key)
+  claim identical(state, State { ..old state, entries: state.entries })
+  claim if fails { identical(state, old state) }
+
+  // The harm that must never happen: a match or a split stops adding up.
+  claim if (old state).is_sound() { state.is_valid() and state.splits_hold_parts() }
+
   var entry = error.found(state.entries.get(key))
+  if entry.split is not none and entry.match_id is not none {
+    panic("a split invoice is in no match")
+  }
+
   if not state.is_open(entry.month) { fail error.conflict("Its month is locked.", code: "locked") }
   if correction.amount is some(amount) and amount != entry.details.amount {
     check_amount_can_change(entry)
