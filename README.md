@@ -13,8 +13,8 @@ One server keeps one business's books, in one currency.
 Each list has `name:token` pairs, separated by commas. Use long random tokens, and restart to change
 them. `HOST` (127.0.0.1), `PORT` (8080) and `DATA` (data/) say where it listens and saves. Behind a
 proxy, list its public names in `HOSTS`. After the first start, set `DATA_THERE=1`, or a server that
-can't find its data starts with empty books. Books from before splits open as they are, but the older
-version won't start on books that have a split.
+can't find its data starts with empty books. Books from earlier versions open as they are, but the
+version from before splits won't start on books that have one.
 
 This matches a deposit to two invoices less a fee, locks the month, and then reverses the match:
 
@@ -51,6 +51,14 @@ This splits an invoice of 1,200 to take a deposit of 500, and then takes the oth
 
 If the second payment were short too, you'd split P2 in the same way.
 
+### A typing slip
+
+This corrects a fee's amount, and then the name on an invoice that's already split and paid:
+
+    ann /fees --json '{"id": "F-2", "date": "2026-12-20", "amount": 87, "description": "Card"}'
+    ann /fees/F-2 -X PATCH --json '{"amount": 8.70}'  # "amount":8.70,"description":"Card"
+    ann /invoices/ACME%2F7 -X PATCH --json '{"description": "Acme Ltd"}'
+
 ## The API
 
 | Request | What it does |
@@ -58,7 +66,8 @@ If the second payment were short too, you'd split P2 in the same way.
 | `POST /lines` | Records `{id, date, amount, description}`. The description is optional |
 | `GET /lines` | Lists them by id. It takes `unmatched=true`, `limit`, and `from`, which is the last page's `next` |
 | `GET /lines/ID`, `DELETE /lines/ID` | Shows one, or deletes one that's unmatched and in an open month |
-| `/invoices`, `/fees` | The same four, for invoices and for fees |
+| `PATCH /lines/ID` | Corrects `{amount, description}`, either or both, of one that's in an open month. An empty description clears it |
+| `/invoices`, `/fees` | The same five, for invoices and for fees |
 | `POST /invoices/ID/split` | Splits an unmatched invoice into `{parts}`, 2 to 100 of `{id, amount}` that have its sign and add up to it. `GET` shows the split |
 | `DELETE /invoices/ID/split` | Undoes a split that's in an open month, if no part is matched or split |
 | `POST /statements` | Imports up to 10,000 lines, or 8 MiB, from CSV with those four columns |
@@ -77,6 +86,9 @@ If the second payment were short too, you'd split P2 in the same way.
   can't be matched or deleted, and its parts take its place in the unmatched lists.
 - An invoice shows the one that it's `part_of`, its own `parts`, and what's `outstanding`. That's zero
   if it's matched, the sum of what's outstanding on its parts if it's split, and otherwise its amount.
+- A correction keeps the entry's id, date, month, match and parts, and changes no other entry. A new
+  amount gets 409 if the entry is `matched`, `split` or a `part`, since that would no longer add up.
+  Undo the match or the split first, or reverse a locked match.
 - Months lock in order once they've ended, starting with that of the earliest statement line.
 - A refusal is `{error, message}`. It's 409 for a conflict, such as `matched` or `locked`, and 422
   for a match or a split that can't be right, such as `unbalanced`.
@@ -90,11 +102,13 @@ sign-in gives. They say nothing about a request that panics or runs out of time 
 **These hold for every route, and are also checked before each change is saved.**
 
 - A saved match has one line, counts nothing twice, and its invoices less its fees equal that line
-  to the cent, at the amounts that were recorded.
+  to the cent, at the amounts that they had when it was made.
 - No line, invoice or fee is in two live matches, and it only ever names a live match that lists it.
-- A split's parts are new invoices, with the whole's date, description and sign, and add up to it to
-  the cent. They're added and removed only with the split. A split invoice is never in a live match,
-  and is never removed.
+- A split's parts are new invoices, made with the whole's date, description and sign, and add up to it
+  to the cent. They're added and removed only with the split. A split invoice is never in a live
+  match, and is never removed.
+- A correction changes one entry's amount or description, and nothing else in any entry. It's never
+  made in a closed month, and never changes the amount of an entry that's matched, split or a part.
 - The report that's saved with a lock is never changed or removed, and a locked month never reopens.
   No entry, match or split is added to it, altered or removed, though its entries can still be
   matched, freed or split in a later month.
@@ -133,6 +147,11 @@ sign-in gives. They say nothing about a request that panics or runs out of time 
 **What's outstanding** is worked out as the API above says, at any depth. That this finishes, and that
 the routes send its answer, is only tested.
 
+**A correction** gives the entry that was named just the values that were given, and changes nothing
+else in the books. The books refuse it only if there's no such entry, its month is closed, or it gives
+a new amount to an entry that's matched, split or a part. That the route passes on the id and the
+fields that were sent is only tested.
+
 **Good requests are accepted.** Recording or deleting an entry, making, undoing or reversing a
 match, making or undoing a split, and locking a month are each refused by the books only for these
 reasons: an id is taken or unknown, an entry is matched, split or listed twice, a part is to be
@@ -152,7 +171,8 @@ checks it of the data that's loaded at startup.
   refusal, the model only knows that there is one.
 - Sign-in, and that no reply to a stranger depends on what's in the books.
 - CSV import, paging, the limits on sizes, and that If-Match locks only what was reviewed.
-- That books from before splits still open, with their locked reports unchanged.
+- That books from before splits, and from before corrections, still open, with their locked reports
+  unchanged.
 - That nothing acknowledged is lost or doubled, under simulated races, crashes, power cuts and full
   disks, and with a race and a kill on the built server.
 
