@@ -97,7 +97,14 @@ This corrects a fee's amount, and then the name on an invoice that's already spl
 ## What's proved
 
 The proofs trust the store, the HTTP and JSON libraries, the clock, and the name and role that
-sign-in gives. They say nothing about a request that panics or runs out of time or memory.
+sign-in gives. They say nothing about a request that panics or runs out of time or memory. They start
+from empty books and follow every change, but nothing checks that the books loaded at startup still
+keep the rules.
+
+That a route passes on just what was sent, and replies with the right answer, is only tested, except
+where "Reports" below says more.
+
+A match is *live* until it's undone or reversed. A month is *closed* once it or a later one is locked.
 
 **These hold for every route, and are also checked before each change is saved.**
 
@@ -120,49 +127,58 @@ sign-in gives. They say nothing about a request that panics or runs out of time 
   the earliest open month if that one is closed. A part is booked with its split.
 - A match, a reversal, a split or a lock is saved with the name of whoever made it, and the time.
 
-**These hold for every route too, but aren't checked as the server runs.**
+**These hold for every route too, with no second check before saving.**
 
 - A lock saves that month's own report, as it read just before. Only the report's heading is checked
   at run time, since making it twice would slow down a lock.
 - At the end of any month, past or future, no entry is in two live matches.
 - No live match lists an invoice that has a part, so an invoice and a part of it, at any depth, are
   never both in live matches.
-- A split invoice's parts are booked by the end of an open month just if the invoice is.
+- A split moves no money between open months. By the end of each, either the invoice and all its
+  parts are booked, or none of them is.
 - No month is skipped after the first lock, and every statement line in a closed month is in a month
   that has a saved report.
-- Every route but `GET /healthz` needs a token.
+
+**Every route needs a token,** except `GET /healthz`. Which tokens are accepted, and which are owners',
+is only tested.
 
 **Reports.**
 
 - An open month's report lists all the lines, matches, reversals and splits that are booked in it,
   and no others. Its unmatched lists have all the entries that were booked by its end and were then
   neither split nor in a live match, and no others. No entry is in two of its matches.
-- Its total of unmatched invoices is the sum of that list, which has no invoice that has a part.
-- Each of those is shown with its saved amounts, dates, month, description or reason, `part_of`, and
-  who made it and when. The other totals, the order, `reversed_in`, and that no row is repeated are
-  only tested.
+- Each row shows its saved amounts, dates, month, description or reason, `part_of`, and who made it
+  and when.
+- `unmatched_invoices` is the sum of the unmatched invoices that it lists. That list never has both
+  an invoice and a part of it.
+- The other totals, the order, `reversed_in`, and that no row is listed or counted twice are only
+  tested.
 - When the report route sends a report, it's that one for an open month, and the saved one for a
   locked month, unchanged. That it does send one, and looks in the latest books, is only tested.
 
-**What's outstanding** is worked out as the API above says, at any depth. That this finishes, and that
-the routes send its answer, is only tested.
+**What's outstanding** is worked out as the API above says, at any depth. That the working always
+finishes is only tested.
 
 **A correction** gives the entry that was named just the values that were given, and changes nothing
-else in the books. The books refuse it only if there's no such entry, its month is closed, or it gives
-a new amount to an entry that's matched, split or a part. That the route passes on the id and the
-fields that were sent is only tested.
+else in the books. A new entry, match, reversal or split is saved with just what was given.
 
-**Good requests are accepted.** Recording or deleting an entry, making, undoing or reversing a
-match, making or undoing a split, and locking a month are each refused by the books only for these
-reasons: an id is taken or unknown, an entry is matched, split or listed twice, a part is to be
-deleted, is zero or has the wrong sign, the match or the split doesn't add up, the match is already
-reversed, there's no split to undo, its month is locked or has to be, or the lock isn't an owner's, or
-is early or out of turn. An entry, a match, a reversal or a split is saved with just the details,
-entries, reason or parts that were given. These proofs start after the route has read the request,
-and stop before If-Match and the store's limits.
+**Good requests are accepted.** Once a request has been read, the books refuse it only for these
+reasons:
 
-What's proved of the books as a whole is true of empty books, and is kept by every change. Nothing
-checks it of the data that's loaded at startup.
+| To | It's refused only if |
+|-|-|
+| Record an entry | Its id is taken |
+| Correct an entry | It's unknown or in a closed month, or the amount is new and it's matched, split or a part |
+| Delete an entry | It's unknown, in a closed month, matched, split or a part |
+| Make a match | An entry is unknown, matched, split or listed twice, or they don't add up |
+| Undo a match | It's unknown or in a closed month |
+| Reverse a match | It's unknown, in an open month or already reversed |
+| Split an invoice | It's unknown, matched or split, a part's id is taken or repeated, a part is zero or has the wrong sign, or the parts don't add up |
+| Undo a split | There's none, it's in a closed month, or a part is matched or split |
+| Lock a month | The caller isn't an owner, or the month is closed, hasn't ended or isn't the next to lock |
+
+That leaves out imports, If-Match, the check of a locked report's heading, and the store's limits,
+such as a full disk. Those can refuse a request too, and are only tested.
 
 ## What's only tested
 
