@@ -35,3 +35,45 @@ I saw each of these. NOTES.md or README.md names all but the sixth, which is how
    README.md says nothing about backups.
 7. **A very large month can't be locked.** One with a report of 68 MB got 413, and the next month
    got `out_of_order`. A small business is unlikely to get there.
+
+## 2027-01-06, at 6f8d89e: a second look, and no bug found
+
+### What I tried that the first review didn't, on the built server
+- Paging through 600 odd ids, with deletions, matches or a kill between pages, and each list's
+  `next` on the other lists. No row was skipped or repeated.
+- One `Idempotency-Key` across people, routes and bodies, after a refusal and after an undo. Eleven
+  odd token lists, such as a bookkeeper with an owner's name. No bookkeeper could lock.
+- Statements with mixed line endings or stray quotes, and uploads that break off. JSON with a
+  repeated field or half a character.
+- One set of books passed back and forth between today's version and builds from before splits and
+  before corrections. Its locked report never changed, and a retry across the upgrade wasn't doubled.
+- An invoice from an open month in a locked match: corrected, freed, deleted and recorded again.
+- A journal that can't grow, and memory that runs out. Imports were refused, and the books reopened.
+- Ten years of locks with a kill each year, kills during a large lock, a month of 100,000 matches
+  read by 24 callers at once, and an invoice with 110,000 parts under it.
+
+### More gaps for the owner to decide
+I saw each of these. The seven above are still open.
+
+8. **A bookkeeper can make an unpaid invoice look paid, with no total to show it.** Record a line of
+   0 and a fee of 500, and match them with an invoice of 500. Its `outstanding` is 0.00, and so is
+   every total in the report, so the lines still agree with the bank. Only the report's rows show
+   it. NOTES.md allows this, for offsetting a wrong entry. Should a report total its matched fees?
+9. **Two stray quotes in a statement swallow a row.** This gets 200 with `"added":1`, and L2 ends up
+   in L1's description. It's valid CSV, and one stray quote at the end of a cell is refused. Should
+   an import refuse a description with a line break?
+
+       id,date,amount,description
+       L1,2026-10-01,10,"Acme
+       L2,2026-10-02,20,Pipe 12"
+
+10. **A statement file that's cut short in its last amount is imported.** With the amount as the last
+    column, `L2,2026-10-02,1200.00` cut to `L2,2026-10-02,12` is saved as 12.00, and the whole file
+    then gets 409. Should an import take a total to check against? That would catch 2 and 9 too.
+11. **A line that's typed in looks just like one from the bank,** and a payment under two ids counts
+    twice. Import `000123`, and then the same row as `123`, as a spreadsheet would save it. The
+    month's `lines` doubles, with no warning.
+12. **A lock can be refused below README.md's 60 MB,** with 422 `over_cpu`, when it takes over about
+    a second. That happened in 3 of 12 tries on a report of 58 MB, and in 4 of 5 on a month of one
+    line that had 300,000 matches in later open months. Nothing was saved, and other tries worked.
+    A slower machine would get there sooner, though a small business is unlikely to.
