@@ -113,6 +113,27 @@ test "a statement that has lost its line breaks is refused" {
   })
 }
 
+test "two stray quotes can't swallow a row" {
+  with_server(() => {
+    ann = person("ann")
+    file = "id,date,amount,description\nL1,2026-10-01,10,\"Acme\nL2,2026-10-02,20,Pipe 12\"\n"
+    for sent in [file, file.replace("\n", "\r\n"), file.replace("description", "memo")] {
+      reply = ann.post("/statements", sent, :text)
+      expect reply.status() == 400 and reply.contains("on line 2")
+    }
+
+    in_header = "id,date,amount,\"memo\nL1,2026-10-01,10,Pipe 12\"\nL2,2026-10-02,20,x\n"
+    refused = ann.post("/statements", in_header, :text)
+    expect refused.status() == 400 and refused.contains("on line 1")
+    expect line_count() == 0
+
+    quoted = "id,date,amount,description\r\n"
+      + "L1,2026-10-01,10,\"Acme, Inc\"\r\nL2,2026-10-02,20,\"Pipe 12\"\"\"\r\n"
+    expect ann.post("/statements", quoted, :text).body == `{"added":2,"already_there":0}`
+    expect ann.get("/lines/L2").text_at("description") == `Pipe 12"`
+  })
+}
+
 // The rest of the tests draw their statements.
 
 data Row { id: Text, date: Text, amount: Text, description: Text }
