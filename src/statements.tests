@@ -248,3 +248,45 @@ test "other columns change nothing, unless they repeat one that's read" (seed: u
     expect lines_in_books() == rows
   })
 }
+
+test "wherever two quotes fall, every row is in the books, or none is" (seed: u16) {
+  with_server(() => {
+    var rng = random.new(seed)
+    rows = draw_rows(edit rng)
+    var cells = csv.rows(draw_file(edit rng, rows, ["memo"]), ',')
+    (top, left) = (rng.below(cells.size), rng.below(5))
+    bottom = top + rng.below(cells.size - top)
+
+    // Quotes in the same column leave every row with the right number of cells.
+    right = if rng.below(4) == 0 { left + rng.below(5 - left) } else { left }
+    cells[top][left].insert(0, "\"")
+    cells[bottom][right].add("\"")
+    file = cells.map(row => row.join(",")).join(["\n", "\r\n"][rng.below(2)])
+    reply = person("ann").post("/statements", file, :text)
+    if (top, left) == (bottom, right) {
+      expect reply.status() == 200 and lines_in_books() == rows
+    } else {
+      expect reply.status() == 400 and lines_in_books().is_empty()
+      expect top == bottom or reply.contains("on line {top + 1}")
+    }
+  })
+}
+
+test "a line break in any cell is refused, even where it would be trimmed or skipped" {
+  with_server(() => {
+    cells = csv.rows("id,date,amount,description,memo\nL1,2027-01-05,10,Rent,x\n,,,,", ',')
+    for line_break in ["\n", "\r\n", "\r"] {
+      for row in 0..cells.size {
+        for column in 0..5 {
+          var broken = copy cells, file = csv.Writer.for_programs(',')
+          broken[row][column].add(line_break)
+          for written in broken { file.write_row(written) }
+          reply = person("ann").post("/statements", "\n" + file.take_text(), :text)
+          expect reply.status() == 400 and reply.contains("on line {row + 2}")
+        }
+      }
+    }
+
+    expect line_count() == 0
+  })
+}
