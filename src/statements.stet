@@ -23,20 +23,30 @@ data StatementLine { row: Int, line: NewEntry }
 
 fn column_name(heading: Str) -> Text { heading.trim().lower_ascii() }
 
+// Two stray quotes make one cell of all the rows between them, which looks just like an honest memo
+// of several lines. So both are refused. The first such cell starts on the line that its row does.
+fn check_one_line(reader: csv.Reader) {
+  if reader.row.any(cell => cell.has('\n') or cell.has('\r')) {
+    fail error.bad_request(
+      "A quoted cell that starts on line {reader.line} holds a line break. Is there a stray quote?"
+    )
+  }
+}
+
 // A named reader refuses a header that repeats a name. So this numbers the columns that aren't
 // read, and leaves every row on the line that it was on.
 fn number_other_columns(text: Str) -> Text {
   var reader = csv.reader(text, ','), header = csv.Writer.for_programs(',')
   reader.max_cells = max_columns
   if not reader.next() { return text }
+  check_one_line(reader)
   for at, heading in reader.row {
     is_read = csv.column_names<NewEntry>().has(column_name(heading))
     header.write_cell(if is_read { heading } else { "{at} {heading}" })
   }
 
   var rows: Str = text
-  last_header_line = reader.line + reader.row.sum(heading => heading.count("\n"))
-  for _ in 0..last_header_line { rows = rows.cut('\n').1 else "" }
+  for _ in 0..reader.line { rows = rows.cut('\n').1 else "" }
   "\n".repeat(reader.line - 1) + header.take_text() + rows
 }
 
@@ -51,6 +61,7 @@ fn read_lines(text: Str) -> List<StatementLine> {
   options = csv.RecordOptions { allow_missing: ["description"], trim_cells: true }
   var lines = List<StatementLine>(), ids = Set<Text>()
   while reader.next() {
+    check_one_line(reader)
     if reader.row.all(cell => cell.is_blank()) { continue }
     if lines.size == max_lines {
       fail error.new(413, "A statement has at most {max_lines} lines.")
