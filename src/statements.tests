@@ -134,6 +134,25 @@ test "two stray quotes can't swallow a row" {
   })
 }
 
+test "a statement's 1.200 is refused, though a JSON amount may be written so" {
+  with_server(() => {
+    ann = person("ann")
+    top = "id,date,amount,description\nL3,2026-10-03,1200,Sale\n"
+    for amount in ["-12.500", "1.200", "0.000", "1.2000", `"1.200"`] {
+      reply = ann.post("/statements", "{top}L4,2026-10-04,{amount},Refund", :text)
+      expect reply.status() == 400 and reply.contains("on line 3")
+      expect ann.get("/lines/L3").status() == 404
+    }
+
+    imported = ann.post("/statements", "{top}L4,2026-10-04,-12.5,Refund", :text)
+    expect imported.body == `{"added":2,"already_there":0}`
+
+    fee = ann.post("/fees", `{"id":"F0","date":"2026-10-01","amount":1.200,"description":"a\nb"}`)
+    expect fee.status() == 201 and fee.json_at("amount") == "1.20"
+    expect fee.text_at("description") == "a\nb"
+  })
+}
+
 // The rest of the tests draw their statements.
 
 data Row { id: Text, date: Text, amount: Text, description: Text }
