@@ -3,6 +3,7 @@ import json
 import random
 import server/scenarios { Reply }
 import ./desk { is_refused, person, with_server }
+import ./entry { Money }
 
 with scenarios
 
@@ -305,5 +306,39 @@ test "a line break in any cell is refused, even where it would be trimmed or ski
     }
 
     expect line_count() == 0
+  })
+}
+
+data Written { text: Text, places: Int, cents: Int }
+
+// Writes an amount with up to five places, of which any after the second are zeros.
+fn draw_amount(edit rng: random.Rng) -> Written {
+  sign = ["", "-", "+"][rng.below(3)]
+  (whole, places) = ([0, 1, 12, 1200][rng.below(4)], rng.below(6))
+  fraction = [0, 10 * rng.below(10), rng.below(100)][min(places, 2)]
+  point = if places > 0 or rng.below(2) == 0 { "." } else { "" }
+  front = if whole == 0 and places > 0 and rng.below(2) == 0 { "" } else { "{whole}" }
+  number = "{sign}{front}{point}" + "{fraction.zero_pad(2)}000".first_bytes(places)
+  Written {
+    text: draw_text(edit rng, [" ", "\t"]) + number + draw_text(edit rng, [" ", "\t"]),
+    places,
+    cents: (100 * whole + fraction) * if sign == "-" { -1 } else { 1 },
+  }
+}
+
+test "an amount is saved at its value if it has at most two places, and else refused" (seed: u16) {
+  with_server(() => {
+    var rng = random.new(seed), rows = draw_rows(edit rng)
+    (at, amount) = (rng.below(rows.size), draw_amount(edit rng))
+    rows[at].amount = amount.text
+    rows[at].description = "1.200"  // Only an amount's places count.
+    reply = person("ann").post("/statements", draw_file(edit rng, rows, ["balance"]), :text)
+    if amount.places <= 2 {
+      rows[at].amount = Money.units(amount.cents).text()
+      expect reply.status() == 200 and lines_in_books() == rows
+    } else {
+      expect reply.status() == 400 and reply.contains("on line {at + 2}")
+      expect lines_in_books().is_empty()
+    }
   })
 }
