@@ -51,7 +51,7 @@
   refused if an id has other details or is in the file twice.
 - A statement has at most 100 columns. Those that aren't read are ignored, and may share a name.
 - An import drops the spaces around each cell, and ignores those around a recorded description.
-- In a statement, a point is always the decimal mark, so 1.000 is read as 1.00.
+- In a statement, a point is always the decimal mark, and an amount with a comma is refused.
 - A lone CR in a quoted cell counts as a line break. A line whose saved description has a line break
   inside it matches no row, so correct the description, or leave that row out of later statements.
 - A statement with no rows under its header is refused, since it may have lost its line breaks.

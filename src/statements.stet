@@ -50,6 +50,12 @@ fn number_other_columns(text: Str) -> Text {
   "\n".repeat(reader.line - 1) + header.take_text() + rows
 }
 
+// A decimal drops zeros after its cents, but some banks write 1.200 for 1,200.
+fn has_extra_places(amount: Str) -> Bool {
+  places = amount.cut('.').1 else return false
+  places.size > 2 and places.bytes[..3].all(byte => byte.is_digit())
+}
+
 fn read_lines(text: Str) -> List<StatementLine> {
   numbered = number_other_columns(text)
   var reader = csv.named_reader(numbered, ',', max_cells: max_columns)
@@ -69,6 +75,10 @@ fn read_lines(text: Str) -> List<StatementLine> {
 
     row = reader.row_number
     line = reader.decode<NewEntry>(options)
+    if has_extra_places(reader.get("amount") else panic("the header names that column")) {
+      why = error.bad_request("must have at most 2 digits after its point, on line {reader.line}")
+      fail error.with_field(why, "amount")
+    }
 
     // Two rows that look the same may be two payments, so neither is dropped.
     if ids.has(line.id) {
