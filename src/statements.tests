@@ -7,8 +7,8 @@ import ./entry { Money }
 
 with scenarios
 
-fn upload(rows: Str) -> Reply {
-  person("ann").post("/statements", "id,date,amount\n{rows}", :text)
+fn upload(rows: Str, query: Str = "") -> Reply {
+  person("ann").post("/statements{query}", "id,date,amount\n{rows}", :text)
 }
 
 fn line_count() -> Int { person("ann").get("/lines").int_at("items.size") }
@@ -151,6 +151,52 @@ test "a statement's 1.200 is refused, though a JSON amount may be written so" {
     fee = ann.post("/fees", `{"id":"F0","date":"2026-10-01","amount":1.200,"description":"a\nb"}`)
     expect fee.status() == 201 and fee.json_at("amount") == "1.20"
     expect fee.text_at("description") == "a\nb"
+  })
+}
+
+test "a statement that's cut short doesn't add up to its total" {
+  with_server(() => {
+    cut = "L5,2026-10-05,5.00\nL6,2026-10-06,12"
+    refused = upload(cut, "?total=1205.00")
+    expect is_refused(refused, 422, "unbalanced")
+    expect refused.contains("17.00") and refused.contains("1205.00")
+    expect person("bo").get("/lines/L5").status() == 404
+
+    whole = "{cut}00.00"
+    expect upload(whole, "?total=1205").body == `{"added":2,"already_there":0}`
+    expect upload(whole, "?total=1205").body == `{"added":0,"already_there":2}`
+    expect is_refused(upload(whole, "?total=0"), 422, "unbalanced")
+    expect is_refused(upload(cut, "?total=1205.00"), 422, "unbalanced")
+    expect is_refused(upload(cut), 409, "id_taken")
+  })
+}
+
+test "an import takes one good total, and no other query" {
+  with_server(() => {
+    row = "L4,2026-10-04,-12.5"
+    expect upload(row).status() == 200
+    for query in ["?total=-12.50", "?%74otal=%2D12.5", "?total=-12.50&", "?"] {
+      expect upload(row, query).body == `{"added":0,"already_there":1}`
+    }
+
+    for query in [
+      "?total=abc", "?total=", "?total=-12.500", "?total=-12.50&total=-12.50", "?totl=-12.50",
+      "?total", "?total=%20", "?Total=-12.50", "?total=-12.50&x", "?=-12.50", "?total=-12.50;x=1",
+      "?total=-12,50", "?total=-12.50,", "?total=-12.50%0A", "?total=%22-12.50%22", "?total=%ff",
+      "?total=100000000000000000",
+    ] {
+      expect upload("{row}\nL0,2026-10-04,0", query).status() == 400
+    }
+
+    expect line_count() == 1
+  })
+}
+
+test "a total may be larger than an amount" {
+  with_server(() => {
+    rows = "B1,2026-12-01,9999999999.99\nB2,2026-12-01,9999999999.99"
+    expect is_refused(upload(rows, "?total=-90000000000000000"), 422, "unbalanced")
+    expect upload(rows, "?total=19999999999.98").body == `{"added":2,"already_there":0}`
   })
 }
 
