@@ -388,3 +388,87 @@ test "an amount is saved at its value if it has at most two places, and else ref
     }
   })
 }
+
+fn sum_of(rows: [Row]) -> Money {
+  rows.sum(row => Money.read(row.amount) else panic("a drawn amount is good"))
+}
+
+test "wherever a statement is cut, it adds nothing unless it comes to its total" (seed: u16) {
+  with_server(() => {
+    var rng = random.new(seed)
+    rows = draw_rows(edit rng)
+    file = draw_file(edit rng, rows)
+    path = "/statements?total={sum_of(rows)}"
+    for size in 0..=file.size {
+      reply = person("ann").post(path, file[..size], :text)
+      if reply.status() != 200 {
+        expect size < file.size and reply.status() is 400 | 422 and line_count() == 0
+        continue
+      }
+
+      // A cut that loses no money, as in a description, can't be noticed.
+      saved = lines_in_books()
+      expect sum_of(saved) == sum_of(rows) and (size < file.size or saved == rows)
+      for row in saved {
+        expect person("ann").delete("/lines/{row.id}").status() == 204
+      }
+    }
+  })
+}
+
+test "a total is for all the file's rows and no others, and is checked before an id" (seed: u16) {
+  with_server(() => {
+    var rng = random.new(seed), rows = draw_rows(edit rng)
+    desk.record("/lines", "other", "2027-01-05", "7")
+    var is_taken = false
+    for row in rows {
+      match rng.below(4) {
+        0 | 1 => add_by_hand(row)
+        2 => {
+          add_by_hand(Row { ..row, amount: "1000" })
+          is_taken = true
+        }
+        else => {}
+      }
+    }
+
+    (before, file) = (lines_in_books(), draw_file(edit rng, rows))
+    for total in [sum_of(rows) - 0.01, sum_of(rows) + 0.01, sum_of(rows) + 7] {
+      path = "/statements?total={total}"
+      expect person("ann").post(path, "{file}x", :text).status() == 400
+      refused = person("ann").post(path, file, :text)
+      expect is_refused(refused, 422, "unbalanced") and lines_in_books() == before
+      expect refused.contains("{total}") and refused.contains("{sum_of(rows)}")
+    }
+
+    reply = person("ann").post("/statements?total={sum_of(rows)}", file, :text)
+    if is_taken {
+      expect is_refused(reply, 409, "id_taken") and lines_in_books() == before
+    } else {
+      expect reply.status() == 200 and lines_in_books().filter(row => row.id != "other") == rows
+    }
+  })
+}
+
+test "a total is written just as a row's amount is" (seed: u16) {
+  with_server(() => {
+    var rng = random.new(seed)
+    text = draw_amount(edit rng).text + ["", "", "e2", "E-1", "e-0", ".", "x"][rng.below(7)]
+    as_row = upload("L1,2027-01-05,{text}")
+    amount = lines_in_books().first()?.amount else "0"
+    as_total = upload("L2,2027-01-05,{amount}", "?total={text.percent_encode()}")
+    expect (as_row.status(), as_total.status()) is (200, 200) | (400, 400)
+  })
+}
+
+test "a retry with a wrong total is refused for that, and not for its key" {
+  with_server(() => {
+    ann = person("ann").with_header("idempotency-key", "october")
+    file = "id,date,amount\nL1,2026-10-01,10"
+    for _ in 0..2 {
+      expect ann.post("/statements?total=10", file, :text).int_at("added") == 1
+    }
+
+    expect is_refused(ann.post("/statements?total=11", file, :text), 422, "unbalanced")
+  })
+}
