@@ -24,6 +24,8 @@
    bookkeeper splits it as another matches it.
 10. A correction changes only the fields that were given, of the one entry that was named.
 11. An entry that's booked in a closed month is never corrected.
+12. An accepted statement has every row in the books, and adds up to its total if one was given. A
+    refused one adds nothing.
 
 ## Other rules
 - Owners can do all that bookkeepers can, and anyone signed in may undo or reverse anyone's match,
@@ -55,6 +57,7 @@
 - A lone CR in a quoted cell counts as a line break. A line whose saved description has a line break
   inside it matches no row, so correct the description, or leave that row out of later statements.
 - A statement with no rows under its header is refused, since it may have lost its line breaks.
+- A bad file is refused before its query is read. A total past about 92 quadrillion is a bad one.
 - A `from` that isn't the same list's `next` gets the first page.
 - A match is booked in its line's month, or in the earliest open one if that's locked. Its items may
   be from any month.

@@ -2,10 +2,11 @@
 import csv
 import error
 import json { Json }
+import url
 import server/http { Request, Response, SignedIn }
 import server/verbs { Verbs }
 import ./books
-import ./entry { Details, Kind, NewEntry }
+import ./entry { Details, Kind, Money, NewEntry }
 import ./state { database }
 
 // A statement is saved in one change, which other writers wait for.
@@ -108,6 +109,43 @@ fn read_statement(bytes: [u8]) -> List<StatementLine> fails error.Error {
   }
 }
 
+data TotalCell is csv.Csv { amount: Money }
+
+// This reads the text as a cell, so that it takes just the spellings that a row's amount does.
+fn parse_total(text: Str) -> Money? {
+  if has_extra_places(text) { return none }
+  var file = csv.Writer.for_programs(',')
+  file.write_header<TotalCell>()
+  file.write_row([text])
+  options = csv.RecordOptions { trim_cells: true }
+  cells = csv.decode<TotalCell>(file.take_text(), ',', options) catch _ { return none }
+  cells.first()?.amount
+}
+
+// An `http.Query` would ignore a misspelled name, and the statement would go unchecked.
+fn read_total(request: Request) -> Money? {
+  match url.parse_query(request.target().cut('?').1 else "") {
+    [] => none
+    [param] if param.name == "total" => {
+      total = parse_total(param.value) else {
+        why = error.bad_request("must be a number with at most 2 digits after its point")
+        fail error.with_field(why, "total")
+      }
+
+      total
+    }
+    else => fail error.bad_request("An import's query may have one total, and nothing else.")
+  }
+}
+
+// Only the bank's own total can show that a file was cut short.
+fn check_total(lines: [StatementLine], total: Money) {
+  sum = lines.sum(it => Money(it.line.amount))
+  if sum != total {
+    fail error.new(422, "The rows come to {sum}, but the total is {total}.", code: "unbalanced")
+  }
+}
+
 data Imported is Json { added: Int, already_there: Int }
 
 // A row's cells are trimmed, but a line that was recorded by hand keeps its description's padding.
@@ -118,6 +156,7 @@ fn unpadded(details: Details) -> Details {
 // Statements often overlap, so a line that's already there is skipped if it's the same.
 fn import_statement(caller: SignedIn<Text>, request: Request, body: http.Body) -> Response {
   lines = read_statement(body.bytes)
+  if read_total(request) is some(total) { check_total(lines, total) }
   database.write(request, caller, (state, _) => {
     var added = 0
     for StatementLine { row, line } in lines {
