@@ -1,7 +1,7 @@
 // Helpers for the scenes, which run the real server on a simulated network, disk and clock. Each
 // scene starts on 1 March 2027.
 import json
-import server/scenarios { Reply, TestClient, as_user }
+import server/scenarios { Checkpoint, Reply, TestClient, as_user }
 import ./main
 
 const tokens = [
@@ -65,3 +65,8 @@ pub fn try_split(id: Str, parts: [(Str, Str)]) -> Reply {
 }
 
 pub fn split(id: Str, parts: [(Str, Str)]) { expect try_split(id, parts).status() == 201 }
+
+// What the log has said since then about changes to statement lines.
+pub fn logged_about_lines(since: Checkpoint) -> List<Text> {
+  since.log_lines().filter(line => line.starts_with("line "))
+}

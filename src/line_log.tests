@@ -1,0 +1,41 @@
+// Scenes about what the log says of a statement line that's corrected or deleted.
+import server/scenarios { checkpoint }
+import ./desk { add_match, is_refused, logged_about_lines, person, record, with_server }
+
+with scenarios
+
+test "the log keeps what a line was, once, and no description" {
+  with_server(() => {
+    (ann, since) = (person("ann"), checkpoint())
+    file = "id,date,amount,description\n"
+      + "L1,2026-10-01,10,\"Acme, Inc\"\nL2,2026-10-02,20,\"Pipe 12\"\"\"\n"
+    expect ann.post("/statements", file, :text).int_at("added") == 2
+
+    with_key = ann.with_header("idempotency-key", "wipe")
+    expect with_key.patch("/lines/L1", `{"amount": 0}`).status() == 200
+    expect ann.delete("/lines/L2").status() == 204
+    expected: List<Text> = [
+      "line L1 corrected by ann from 10.00 to 0.00",
+      "line L2 dated 2026-10-02 for 20.00 deleted by ann",
+    ]
+    expect logged_about_lines(since) == expected
+
+    expect with_key.patch("/lines/L1", `{"amount": 0}`).status() == 200
+    expect ann.patch("/lines/L1", `{"amount": 0}`).status() == 200
+    expect ann.patch("/lines/L1", `{"description": "Acme Ltd"}`).status() == 200
+    expect logged_about_lines(since) == expected
+    expect not since.was_logged("Acme") and not since.was_logged("Pipe")
+  })
+}
+
+test "a change that's refused logs no amounts" {
+  with_server(() => {
+    record("/lines", "L3", "2026-10-03", "1200")
+    record("/invoices", "I", "2026-10-10", "1200")
+    _ = add_match(`{"line":"L3","invoices":["I"]}`)
+    since = checkpoint()
+    expect is_refused(person("ann").patch("/lines/L3", `{"amount": 5}`), 409, "matched")
+    expect is_refused(person("ann").delete("/lines/L3"), 409, "matched")
+    expect not since.was_logged("1200.00") and not since.was_logged("5.00")
+  })
+}
