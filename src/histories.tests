@@ -1,9 +1,9 @@
 // Compares the whole server with the model in model.tests. This covers what books.tests can't see:
-// how the routes read a request, what they send, and what's still there after a power cut.
+// how the routes read a request, what they send and log, and what's still there after a power cut.
 import json
 import random
-import server/scenarios { Reply, TestClient, move_clock, power_loss, start }
-import ./desk { person, with_server }
+import server/scenarios { Reply, TestClient, checkpoint, move_clock, power_loss, start }
+import ./desk { logged_about_lines, person, with_server }
 import ./model { Model, Stamp, Step }
 
 with scenarios
@@ -32,8 +32,16 @@ fn send(client: TestClient, step: Step) -> Reply {
 }
 
 fn take_step(edit expected: Model, step: Step, name: Str) {
+  since = checkpoint()
   reply = send(person(name), step)
   is_done = reply.status() < 300
+
+  logged = logged_about_lines(since)
+  if is_done and expected.log_of(step, name) is some(line) {
+    expect logged == [line] and not since.was_logged("note")
+  } else {
+    expect logged.is_empty()
+  }
 
   // Only the server knows a new match's id, and the exact time.
   new_id = if is_done and step is :add_match(_) { reply.text_at("id") } else { "" }

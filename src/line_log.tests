@@ -1,4 +1,5 @@
 // Scenes about what the log says of a statement line that's corrected or deleted.
+import tasks
 import server/scenarios { checkpoint }
 import ./desk { add_match, is_refused, logged_about_lines, person, record, with_server }
 
@@ -37,5 +38,45 @@ test "a change that's refused logs no amounts" {
     expect is_refused(person("ann").patch("/lines/L3", `{"amount": 5}`), 409, "matched")
     expect is_refused(person("ann").delete("/lines/L3"), 409, "matched")
     expect not since.was_logged("1200.00") and not since.was_logged("5.00")
+  })
+}
+
+test "when changes to a line race, each is logged with the amount that it really replaced" {
+  with_server(() => {
+    record("/lines", "L", "2027-01-15", "500")
+    since = checkpoint()
+    (corrected, _) = simulate(only: [], () => {
+      tasks.all(
+        () => person("ann").patch("/lines/L", `{"amount": 0}`),
+        () => person("bo").delete("/lines/L"),
+      )
+    })
+
+    expected: List<Text> = if corrected.status() == 200 {
+      [
+        "line L corrected by ann from 500.00 to 0.00",
+        "line L dated 2027-01-15 for 0.00 deleted by bo",
+      ]
+    } else {
+      ["line L dated 2027-01-15 for 500.00 deleted by bo"]
+    }
+
+    expect logged_about_lines(since).sorted() == expected
+  })
+}
+
+test "whatever fails, a change is logged if it's acknowledged, only if it's saved, and never twice" {
+  set_time_limit(120s)
+  with_server(() => {
+    record("/lines", "L", "2027-01-15", "500")
+    (ann, since) = (person("ann").with_header("idempotency-key", "wipe"), checkpoint())
+    first = simulate(() => ann.patch("/lines/L", `{"amount": 0}`))
+    is_saved = ann.get("/lines/L").json_at("amount") == "0.00"
+    logged = logged_about_lines(since)
+    line: Text = "line L corrected by ann from 500.00 to 0.00"
+    expect (is_saved and logged == [line]) or (first.end is not :status(200) and logged.is_empty())
+
+    expect ann.patch("/lines/L", `{"amount": 0}`).status() == 200
+    expect logged_about_lines(since) == if is_saved { logged } else { [line] }
   })
 }

@@ -308,6 +308,22 @@ pub fn draw_person(edit rng: random.Rng) -> Text {
   ["olga", "olga", "olga", "ann", "bo"][rng.below(5)]
 }
 
+// What the log has to say, if this step is taken next and is allowed.
+pub fn Model.log_of(self, step: Step, by: Str) -> Text? {
+  match step {
+    :correct(:line, id, fix) => {
+      (was, now) = ((try @find(:line, id)).sent.dollars, try fix.amount)
+      if was == now { return none }
+      "line {id} corrected by {by} from {was}.00 to {now}.00"
+    }
+    :delete(:line, id) => {
+      sent = (try @find(:line, id)).sent
+      "line {id} dated {sent.date()} for {sent.dollars}.00 deleted by {by}"
+    }
+    else => none
+  }
+}
+
 // The rest is the JSON that a client should see, to the byte.
 
 fn object(members: [(Str, Text)]) -> Text {
