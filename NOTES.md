@@ -26,6 +26,8 @@
 11. An entry that's booked in a closed month is never corrected.
 12. An accepted statement has every row in the books, and adds up to its total if one was given. A
     refused one adds nothing.
+13. A change to a statement line's amount, or its deletion, is logged once, and only if it was saved.
+    The log never has a description.
 
 ## Other rules
 - Owners can do all that bookkeepers can, and anyone signed in may undo or reverse anyone's match,
@@ -47,7 +49,8 @@
   fee, and match them. Every match needs a line, so for a wrong invoice or fee that takes a line of
   zero. A bank's corrected statement is refused until the changed row is taken out or given a new id.
 - The books don't show what was undone, deleted or corrected in an open month, and any bookkeeper may
-  do it. Only the server's log says who did.
+  do it. Only the server's log says who did. It gives the old amount only for a statement line,
+  whether that was imported or typed in.
 - An amount may be zero, and a line of zero may be matched with no items.
 - An import is all or nothing. It skips a line that's already there with the same details, and is
   refused if an id has other details or is in the file twice.

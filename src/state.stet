@@ -6,6 +6,7 @@ import server/saved_state { Tx }
 import server/store
 import ./access
 import ./entry { Details, Entry, EntryKey, Kind }
+import ./line_log
 import ./matching { Match, Part, Reversal }
 import ./reports
 import ./splitting { Split, SplitPart }
@@ -147,6 +148,11 @@ fn State.has_new_part(self, whole_id: Str, whole: Entry, split: Split, part: Spl
 fn is_signed(tx: Tx, by: Str, at: Moment) -> Bool { by == tx.user_id and at == tx.now }
 
 pub State is saved_state.Stored {
+  // This is here, and not in the routes, so that no new route can leave it out.
+  fn add_to_change(before: State, edit after: State, edit tx: Tx) {
+    line_log.add_changes(before, after, edit tx)
+  }
+
   fn rules(before: State, after: State, edit tx: Tx) {
     // A new table won't compile until it's listed here.
     State { entries, matches, reversals, locks, open_from } = after
