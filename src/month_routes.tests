@@ -7,6 +7,11 @@ import ./desk {
 
 with scenarios
 
+fn matched_totals(month: Str) -> List<Text> {
+  reply = report(month)
+  ["matched", "matched_invoices", "matched_fees"].map(name => reply.json_at("totals.{name}"))
+}
+
 test "a report lists the month's lines and matches, and what's unmatched by date" {
   with_server(() => {
     record_january()
@@ -37,6 +42,42 @@ test "an invoice that's paid in February was unmatched at the end of January" {
     expect report("2027-02").json_at("totals.unmatched_invoices") == "30.00"
     free = person("bo").get("/invoices?unmatched=true")
     expect free.int_at("items.size") == 1 and free.text_at("items.0.id") == "I2"
+  })
+}
+
+test "a report totals the invoices and the fees in its matches, even those that cancel out" {
+  with_server(() => {
+    for (id, amount) in [("Z", "0"), ("L3", "1200"), ("L4", "-12.5"), ("L5", "5"), ("L6", "1200")] {
+      record("/lines", id, "2026-10-10", amount)
+    }
+
+    for (id, amount) in [("I1", "500"), ("I2", "1210"), ("I3", "-12.50")] {
+      record("/invoices", id, "2026-10-10", amount)
+    }
+
+    for (id, amount) in [("F0", "1.20"), ("F1", "500"), ("F2", "10")] {
+      record("/fees", id, "2026-10-10", amount)
+    }
+
+    _ = add_match(`{"line":"Z","invoices":["I1"],"fees":["F1"]}`)
+    expect matched_totals("2026-10") == ["0.00", "500.00", "500.00"]
+    sale = add_match(`{"line":"L3","invoices":["I2"],"fees":["F2"]}`)
+    _ = add_match(`{"line":"L4","invoices":["I3"]}`)
+    october = report("2026-10")
+    expect october.json_at("totals")
+      == `{"lines":2392.50,"matched":1187.50,"matched_invoices":1697.50,"matched_fees":510.00,`
+        + `"reversed":0.00,"unmatched_lines":1205.00,"unmatched_invoices":0.00,"unmatched_fees":1.20}`
+
+    lock("2026-10")
+    expect person("ann").post("/matches/{sale}/reversal", `{}`).status() == 201
+    expect report("2026-11").json_at("totals.reversed") == "1200.00"
+    expect matched_totals("2026-11") == ["0.00", "0.00", "0.00"]
+    _ = add_match(`{"line":"L6","invoices":["I2"],"fees":["F2"]}`)
+    expect matched_totals("2026-11") == ["1200.00", "1210.00", "10.00"]
+
+    power_loss()
+    start([])
+    expect report("2026-10").body == october.body
   })
 }
 
