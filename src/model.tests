@@ -416,9 +416,12 @@ pub fn Model.report(self, month: Int) -> Text? {
   made = @matches.filter(it => it.month == month)
   reversed = @matches.filter(it => it.reversal?.month == month)
   splits = @splits.filter(it => it.month == month).sorted_by(it => it.whole.sent.id[..])
+  in_matches = made.flat_map(it => it.members)
   totals = object([
     ("lines", total(lines)),
     ("matched", total(made.map(it => it.members[0]))),
+    ("matched_invoices", total(in_matches.filter(entry => entry.sent.kind is :invoice))),
+    ("matched_fees", total(in_matches.filter(entry => entry.sent.kind is :fee))),
     ("reversed", total(reversed.map(it => it.members[0]))),
     ("unmatched_lines", total(@unmatched(:line, month))),
     ("unmatched_invoices", total(@unmatched(:invoice, month))),
