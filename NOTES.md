@@ -28,6 +28,7 @@
     refused one adds nothing.
 13. A change to a statement line's amount, or its deletion, is logged once, and only if it was saved.
     The log never has a description.
+14. In a report that has them, `matched_invoices` less `matched_fees` is `matched`, to the cent.
 
 ## Other rules
 - Owners can do all that bookkeepers can, and anyone signed in may undo or reverse anyone's match,

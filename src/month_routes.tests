@@ -22,7 +22,8 @@ test "a report lists the month's lines and matches, and what's unmatched by date
     id = add_match(january_match)
     january = report("2027-01")
     expect january.json_at("totals")
-      == `{"lines":336.30,"matched":291.30,"reversed":0.00,"unmatched_lines":45.00,"unmatched_invoices":0.00,"unmatched_fees":5.00}`
+      == `{"lines":336.30,"matched":291.30,"matched_invoices":300.00,"matched_fees":8.70,`
+        + `"reversed":0.00,"unmatched_lines":45.00,"unmatched_invoices":0.00,"unmatched_fees":5.00}`
     expect january.int_at("lines.size") == 3 and january.text_at("matches.0.id") == id
     expect january.text_at("unmatched.lines.0.id") == "L3"
     expect report("2027-02").json_at("totals.unmatched_lines") == "52.00"

@@ -18,11 +18,14 @@ data Listed {
 
 data Unmatched { lines: List<Listed>, invoices: List<Listed>, fees: List<Listed> }
 
-// `lines`, `matched` and `reversed` are statement amounts booked in this month. The unmatched
-// totals include what's carried forward from earlier months.
+// `lines`, `matched` and `reversed` are statement amounts booked in this month, and `matched` is
+// also `matched_invoices` less `matched_fees`. The unmatched totals include what's carried forward
+// from earlier months.
 data Totals {
   lines: Money,
   matched: Money,
+  matched_invoices: Money,
+  matched_fees: Money,
   reversed: Money,
   unmatched_lines: Money,
   unmatched_invoices: Money,
@@ -323,6 +326,8 @@ fn contents(state: State, month: YearMonth) -> Report {
   totals = Totals {
     lines: total(lines),
     matched: matches.sum(made => made.line.amount),
+    matched_invoices: matches.sum(made => made.invoices.sum(item => item.amount)),
+    matched_fees: matches.sum(made => made.fees.sum(item => item.amount)),
     reversed: reversals.sum(reversal => reversal.reverses.line.amount),
     unmatched_lines: total(unmatched.lines),
     unmatched_invoices: total(unmatched.invoices),
