@@ -26,6 +26,13 @@ pub spec fn State.has_no_strays(self) -> Bool {
   }
 }
 
+// Every match nets to its line, even one that's since been reversed.
+pub spec fn State.matches_add_up(self) -> Bool {
+  every id: Text {
+    if @matches.row(id) is some(made) { matching.adds_up(made.parts) }
+  }
+}
+
 // A reversal comes after its match, which is locked, and no later than the earliest open month.
 pub spec fn State.reverses_in_order(self) -> Bool {
   every id: Text {
@@ -125,6 +132,7 @@ pub spec fn State.splits_in_order(self) -> Bool {
 pub spec fn State.is_sound(self) -> Bool {
   @is_valid()
     and @has_no_strays()
+    and @matches_add_up()
     and @reverses_in_order()
     and @honors_locks()
     and @locks_have_no_gaps()

@@ -24,8 +24,12 @@ pub spec fn cents(parts: [Part], kind: Kind) -> Int {
   parts.filter(part => part.kind == kind).sum(part => part.amount.units)
 }
 
+pub spec fn adds_up(parts: [Part]) -> Bool {
+  cents(parts, :invoice) == cents(parts, :line) + cents(parts, :fee)
+}
+
 pub fn is_balanced(parts: [Part]) -> Bool {
-  claim result == (cents(parts, :invoice) == cents(parts, :line) + cents(parts, :fee))
+  claim result == adds_up(parts)
 
   net(parts) == total(parts, :line)
 }

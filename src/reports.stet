@@ -186,11 +186,18 @@ spec fn lists_lines(items: [Listed], state: State, month: YearMonth) -> Bool {
 
 fn matches_in(state: State, month: YearMonth) -> List<MatchView> {
   claim lists_matches(result, state, month)
+  claim if state.matches_add_up() {
+    every item in result { item.adds_up() }
+  }
 
   var matches = List<MatchView>()
   for row in state.matches.all_with_key(it => it.month, month) {
     invariant every item in matches {
       state.matches.row(item.id) is some(made) and made.month == month and item.shows(made)
+    }
+
+    invariant if state.matches_add_up() {
+      every item in matches { item.adds_up() }
     }
 
     invariant every id: Text {
@@ -312,6 +319,16 @@ fn contents(state: State, month: YearMonth) -> Report {
     every item in result.unmatched.invoices {
       every key: EntryKey { state.entries.row(key)?.part_of != item.id }
     }
+  }
+
+  claim result.totals.matched_invoices.units
+    == result.matches.sum(made => views.cents(made.invoices))
+  claim result.totals.matched_fees.units == result.matches.sum(made => views.cents(made.fees))
+
+  // Nor do the matched totals disagree with the bank.
+  claim if state.is_sound() {
+    result.totals.matched_invoices.units - result.totals.matched_fees.units
+      == result.totals.matched.units
   }
 
   lines = lines_in(state, month)

@@ -434,6 +434,7 @@ pub State is saved_state.Stored {
 
       proved require if before.is_valid() { after.is_valid() }
       proved require if before.is_sound() { after.has_no_strays() }
+      proved require if before.is_sound() { after.matches_add_up() }
       proved require if before.is_sound() { after.reverses_in_order() }
       proved require if before.is_sound() { after.reuses_only_freed_entries() }
       proved require if before.is_sound() { after.locks_have_no_gaps() }

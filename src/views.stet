@@ -77,6 +77,12 @@ spec fn shows_parts(items: [PartView], made: Match, kind: Kind) -> Bool {
     }
 }
 
+pub spec fn cents(items: [PartView]) -> Int { items.sum(item => item.amount.units) }
+
+pub spec fn MatchView.adds_up(self) -> Bool {
+  cents(@invoices) - cents(@fees) == @line.amount.units
+}
+
 pub spec fn MatchView.shows(self, made: Match) -> Bool {
   @month == made.month
     and @by == made.by
@@ -88,6 +94,7 @@ pub spec fn MatchView.shows(self, made: Match) -> Bool {
 
 pub fn of_match(state: State, id: Str, made: Match) -> MatchView {
   claim result.id == id and result.shows(made)
+  claim if matching.adds_up(made.parts) { result.adds_up() }
 
   [line] = parts_of(made, :line) else panic("a saved match has one line")
   (invoices, fees) = (parts_of(made, :invoice), parts_of(made, :fee))
@@ -97,6 +104,7 @@ pub fn of_match(state: State, id: Str, made: Match) -> MatchView {
 
 fn parts_of(made: Match, kind: Kind) -> List<PartView> {
   claim shows_parts(result, made, kind)
+  claim cents(result) == matching.cents(made.parts, kind)
 
   made.parts
     .filter(part => part.kind == kind)
