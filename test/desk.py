@@ -23,7 +23,7 @@ def compact(value):
 
 
 def call(method, path, body="", token=BOOKKEEPER):
-    content_type = "text/csv" if path == "/statements" else "application/json"
+    content_type = "text/csv" if path.startswith("/statements") else "application/json"
     headers = {"authorization": f"Bearer {token}", "content-type": content_type}
     request = urllib.request.Request(os.environ["URL"] + path, body.encode() or None, headers, method=method)
     try:
