@@ -1,10 +1,7 @@
 # Notes
 
 ## Open questions about the spec
-- Should a correction ever change the amount of an entry that's in a live match, is split or is a
-  part? The ticket for corrections says that they work on any entry in an open month, and keep its
-  match and parts. But one new amount there would break rule 1 or rule 8, so it's refused. Undo the
-  match or the split first, or reverse a locked match. The description can still be corrected.
+None.
 
 ## Rules that must always hold
 1. A match's invoices, less its fees, come to its statement line's amount, to the cent.
@@ -22,12 +19,13 @@
    unmatched total counts both an invoice and a part of it.
 9. An invoice and a part of it, at any depth, are never both in live matches, even when one
    bookkeeper splits it as another matches it.
-10. A correction changes only the fields that were given, of the one entry that was named.
+10. A correction changes only the fields that were given, of the one entry that was named. It never
+    gives a new amount to an entry that's in a live match, is split or is a part.
 11. An entry that's booked in a closed month is never corrected.
 12. An accepted statement has every row in the books, and adds up to its total if one was given. A
     refused one adds nothing.
-13. A change to a statement line's amount, or its deletion, is logged once, and only if it was saved.
-    The log never has a description.
+13. A change to a statement line's amount, or its deletion, is logged only if it was saved, and never
+    twice. The log never has a description.
 14. In a report that has them, `matched_invoices` less `matched_fees` is `matched`, to the cent.
 
 ## Other rules
@@ -62,6 +60,7 @@
   inside it matches no row, so correct the description, or leave that row out of later statements.
 - A statement with no rows under its header is refused, since it may have lost its line breaks.
 - A bad file is refused before its query is read. A total past about 92 quadrillion is a bad one.
+- A total can't show a cut that loses no money, such as one in the last row's description.
 - A `from` that isn't the same list's `next` gets the first page.
 - A match is booked in its line's month, or in the earliest open one if that's locked. Its items may
   be from any month.

@@ -59,6 +59,32 @@ This corrects a fee's amount, and then the name on an invoice that's already spl
     ann /fees/F-2 -X PATCH --json '{"amount": 8.70}'  # "amount":8.70,"description":"Card"
     ann /invoices/ACME%2F7 -X PATCH --json '{"description": "Acme Ltd"}'
 
+### A statement's total
+
+Give the bank's closing balance less its opening one, and the file has to add up to it. **Without a
+total, a file that's cut short can go unnoticed.** Here the last amount has lost its end:
+
+    printf 'id,date,amount\nB-4,2027-01-05,5.00\nB-5,2027-01-06,12' |
+      ann '/statements?total=1205.00' -H 'Content-Type: text/csv' --data-binary @-
+    # {"error":"unbalanced","message":"The rows come to 17.00, but the total is 1205.00."}
+
+    printf 'id,date,amount\nB-4,2027-01-05,5.00\nB-5,2027-01-06,1200.00' |
+      ann '/statements?total=1205.00' -H 'Content-Type: text/csv' --data-binary @-
+    # {"added":2,"already_there":0}
+
+### What a line was
+
+The books keep nothing of a statement line's old amount, but the log, on standard error, does:
+
+    ann /lines/B-4 -X PATCH --json '{"amount": 0}'
+    ann /lines/B-5 -X DELETE
+
+    2027-01-07T09:30:00.000Z line B-4 corrected by ann from 5.00 to 0.00
+    2027-01-07T09:30:05.000Z line B-5 dated 2027-01-06 for 1200.00 deleted by ann
+
+Each is written once, just after its change is saved, and never has a description. So a crash or a
+disk fault at that moment can lose one, as can a log that's full or isn't being read.
+
 ## The API
 
 | Request | What it does |
@@ -70,7 +96,7 @@ This corrects a fee's amount, and then the name on an invoice that's already spl
 | `/invoices`, `/fees` | The same five, for invoices and for fees |
 | `POST /invoices/ID/split` | Splits an unmatched invoice into `{parts}`, 2 to 100 of `{id, amount}` that have its sign and add up to it. `GET` shows the split |
 | `DELETE /invoices/ID/split` | Undoes a split that's in an open month, if no part is matched or split |
-| `POST /statements` | Imports up to 10,000 lines, or 8 MiB, from CSV with those four columns |
+| `POST /statements` | Imports up to 10,000 lines, or 8 MiB, from CSV with those four columns. It takes `total` |
 | `POST /matches` | Matches `{line, invoices, fees}`, given by their ids |
 | `GET /matches/ID`, `DELETE /matches/ID` | Shows a match, or undoes one in an open month |
 | `POST /matches/ID/reversal` | Reverses a locked match, with `{reason}`. `GET` shows the reversal |
@@ -81,6 +107,15 @@ This corrects a fee's amount, and then the name on an invoice that's already spl
 - An amount is a JSON number of whole cents, such as 291.30, of less than ten billion. A deposit is
   positive and a withdrawal negative. Fees are positive, and are subtracted from invoices. A credit
   note or a supplier's bill is a negative invoice, and a refunded fee is a negative fee.
+- A statement gets 400, with the line at fault, if a quoted cell holds a line break, which two stray
+  quotes can cause. So does one with more than two digits after an amount's point, such as 1.200.
+  Neither limit applies to JSON.
+- A `total` is written like a row's amount, but may be larger. All the file's rows count toward it,
+  even those that are already there. A bad, empty or repeated total gets 400, as does any other query
+  name on an import. A bad file's refusal comes first, then 422 `unbalanced`, then any 409.
+- A report's `matched_invoices` and `matched_fees` sum the invoices and the fees in the matches that
+  it lists, so an invoice that's written off against a fee shows in both. As with `matched`,
+  reversals aren't subtracted. A report that an earlier version locked doesn't have them.
 - A `/` in an id is sent as `%2F` in a path.
 - Each part of a split is an invoice, which can be matched or split again, but not deleted. The whole
   can't be matched or deleted, and its parts take its place in the unmatched lists.
@@ -91,7 +126,7 @@ This corrects a fee's amount, and then the name on an invoice that's already spl
   Undo the match or the split first, or reverse a locked match.
 - Months lock in order once they've ended, starting with that of the earliest statement line.
 - A refusal is `{error, message}`. It's 409 for a conflict, such as `matched` or `locked`, and 422
-  for a match or a split that can't be right, such as `unbalanced`.
+  for a match, a split or a total that can't be right, such as `unbalanced`.
 - Send an `Idempotency-Key` header to make a write safe to retry for a day.
 
 ## What's proved
@@ -151,6 +186,8 @@ is only tested.
   and when.
 - `unmatched_invoices` is the sum of the unmatched invoices that it lists. That list never has both
   an invoice and a part of it.
+- `matched_invoices` and `matched_fees` are the sums of the invoices and the fees in the matches that
+  it lists, and the first less the second is `matched`, to the cent.
 - The other totals, the order, `reversed_in`, and that no row is listed or counted twice are only
   tested.
 - When the report route sends a report, it's that one for an open month, and the saved one for a
@@ -186,9 +223,10 @@ such as a full disk. Those can refuse a request too, and are only tested.
   cuts, the server's replies and whole reports are compared with a plain model, byte for byte. Of a
   refusal, the model only knows that there is one.
 - Sign-in, and that no reply to a stranger depends on what's in the books.
-- CSV import, paging, the limits on sizes, and that If-Match locks only what was reviewed.
-- That books from before splits, and from before corrections, still open, with their locked reports
-  unchanged.
+- What the log says of a corrected or deleted line. That's compared with the model too.
+- CSV import and its total, paging, the limits on sizes, and that If-Match locks only what was reviewed.
+- That books from before splits, from before corrections and from before `matched_invoices` still
+  open, with their locked reports unchanged.
 - That nothing acknowledged is lost or doubled, under simulated races, crashes, power cuts and full
   disks, and with a race and a kill on the built server.
 
