@@ -163,11 +163,13 @@ fn free_parts(state: State, picks: [Pick]) -> List<Part> {
 
   var parts = List<Part>(), seen = Set<EntryKey>()
   for at, pick in picks {
+    // Every pick so far has passed the checks below.
     invariant are_free(state, picks[..at])
     invariant every key: EntryKey {
       seen.has(key) == any i in 0..at { picks[i].key() == key }
     }
 
+    // So a pick that isn't in `seen` repeats no part.
     invariant every part in parts { seen.has(part.key()) }
 
     key = pick.kind.key(pick.id)

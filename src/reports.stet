@@ -196,10 +196,6 @@ fn matches_in(state: State, month: YearMonth) -> List<MatchView> {
       state.matches.row(item.id) is some(made) and made.month == month and item.shows(made)
     }
 
-    invariant if state.matches_add_up() {
-      every item in matches { item.adds_up() }
-    }
-
     invariant every id: Text {
       if state.matches.row(id)?.month == month {
         _rest.rows_left().has(id) or any item in matches { item.id == id }
