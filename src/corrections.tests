@@ -3,12 +3,10 @@ import json
 import tasks
 import server/scenarios { Reply, anonymous, kill, start }
 import ./desk {
-  add_match, is_refused, lock, person, record, record_january, report, split, with_server,
+  add_match, get, is_refused, lock, person, record, record_january, report, split, with_server,
 }
 
 with scenarios
-
-fn get(path: Str) -> Reply { person("bo").get(path) }
 
 fn try_correct(path: Str, body: Str) -> Reply { person("bo").patch(path, body) }
 
@@ -20,18 +18,9 @@ fn correct(path: Str, body: Str) -> Reply {
 
 fn every_entry() -> List<Text> { ["/lines", "/invoices", "/fees"].map(path => get(path).body) }
 
-fn record_described(path: Str, id: Str, date: Str, amount: Int, description: Str) {
-  body = json.object()
-    .put("id", id)
-    .put("date", date)
-    .put("amount", amount)
-    .put("description", description)
-  expect person("ann").post(path, body.finish()).status() == 201
-}
-
 fn correct_an_invoice_and_its_line() {
-  record_described("/invoices", "INV-1", "2026-10-02", 1020, "Acme")
-  record_described("/lines", "L-1", "2026-10-15", 1200, "Transfer")
+  record("/invoices", "INV-1", "2026-10-02", "1020", "Acme")
+  record("/lines", "L-1", "2026-10-15", "1200", "Transfer")
   for _ in 0..2 {
     expect correct("/invoices/INV-1", `{"amount": 1200}`).body
       == `{"id":"INV-1","date":"2026-10-02","month":"2026-10","amount":1200.00,"description":"Acme",`
@@ -50,7 +39,7 @@ fn correct_an_invoice_and_its_line() {
 }
 
 fn correct_a_fee() {
-  record_described("/fees", "F/1", "2026-10-20", 87, "Card")
+  record("/fees", "F/1", "2026-10-20", "87", "Card")
   _ = correct("/fees/F%2F1", `{"amount": 8.70, "description": "Card fee"}`)
   for body in [
     `{}`,
@@ -84,7 +73,7 @@ fn correct_an_imported_line() {
 }
 
 fn correct_a_split_invoice() {
-  record_described("/invoices", "INV-2", "2026-10-05", 300, "Bolt")
+  record("/invoices", "INV-2", "2026-10-05", "300", "Bolt")
   split("INV-2", [("P1", "100"), ("P2", "200")])
   _ = correct("/invoices/P1", `{"description": "Deposit"}`)
   whole = correct("/invoices/INV-2", `{"description": "Bolt Ltd"}`)

@@ -14,12 +14,15 @@ pub fn person(name: Str) -> TestClient {
   as_user(name).with_header("authorization", "Bearer {name}-0123456789abcdef")
 }
 
-pub fn entry_json(id: Str, date: Str, amount: Str) -> Text {
-  "\{\"id\":{json.quote(id)},\"date\":\"{date}\",\"amount\":{amount}}"
+pub fn get(path: Str) -> Reply { person("bo").get(path) }
+
+pub fn entry_json(id: Str, date: Str, amount: Str, description: Str? = none) -> Text {
+  rest = description.map(text => ",\"description\":{json.quote(text)}") else ""
+  "\{\"id\":{json.quote(id)},\"date\":\"{date}\",\"amount\":{amount}{rest}}"
 }
 
-pub fn record(path: Str, id: Str, date: Str, amount: Str) {
-  expect person("ann").post(path, entry_json(id, date, amount)).status() == 201
+pub fn record(path: Str, id: Str, date: Str, amount: Str, description: Str? = none) {
+  expect person("ann").post(path, entry_json(id, date, amount, description)).status() == 201
 }
 
 pub fn is_refused(reply: Reply, status: Int, code: Str) -> Bool {

@@ -1,6 +1,5 @@
-import json
 import server/scenarios
-import ./desk { entry_json, person, record, with_server }
+import ./desk { entry_json, get, person, record, with_server }
 import ./entry { EntryId }
 
 with scenarios
@@ -46,9 +45,9 @@ test "a list comes in pages, in the order of its ids" {
     for id in ["c", "a", "b"] { record("/fees", id, "2027-01-15", "1") }
     record("/lines", "d", "2027-01-15", "1")
     path = each("/fees?limit=2", "/fees?limit=2&unmatched=true")
-    first = person("bo").get(path)
+    first = get(path)
     expect first.int_at("items.size") == 2 and first.text_at("items.0.id") == "a"
-    second = person("bo").get("{path}&from={first.text_at("next")}")
+    second = get("{path}&from={first.text_at("next")}")
     expect second.int_at("items.size") == 1 and second.text_at("items.0.id") == "c"
     expect second.json_at("next") == "null"
   })
@@ -62,12 +61,8 @@ test "a description is at most 500 bytes, and a body at most 256 KiB" {
       ("c", "", 256 << 10, 201),
       ("d", "", (256 << 10) + 1, 413),
     ] {
-      body = json.object()
-        .put("id", id)
-        .put("date", "2027-01-15")
-        .put("amount", 1)
-        .put("description", description)
-      expect person("bo").post("/fees", body.finish().pad_end(size)).status() == status
+      body = entry_json(id, "2027-01-15", "1", description)
+      expect person("bo").post("/fees", body.pad_end(size)).status() == status
     }
   })
 }

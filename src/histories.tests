@@ -3,7 +3,7 @@
 import json
 import random
 import server/scenarios { Reply, TestClient, checkpoint, move_clock, power_loss, start }
-import ./desk { logged_about_lines, person, with_server }
+import ./desk { get, logged_about_lines, person, with_server }
 import ./model { Model, Stamp, Step }
 
 with scenarios
@@ -71,7 +71,7 @@ test "the server accepts what the model does, and every read shows what it does"
       move_clock(1h)
       start([])
       for path, body in expected.pages() {
-        reply = person("bo").get(path)
+        reply = get(path)
         expect reply.status() == if body is none { 404 } else { 200 }
         expect body is none or reply.body == body
       }

@@ -1,7 +1,8 @@
 import tasks
 import server/scenarios
 import ./desk {
-  add_match, is_refused, january_match, lock, person, record, record_january, report, with_server,
+  add_match, get, is_refused, january_match, lock, person, record, record_january, report,
+  with_server,
 }
 
 with scenarios
@@ -10,11 +11,11 @@ test "a deposit is matched to three invoices less a fee" {
   with_server(() => {
     record_january()
     id = add_match(january_match)
-    made = person("bo").get("/matches/{id}")
+    made = get("/matches/{id}")
     expect made.json_at("line") == `{"id":"L1","amount":291.30}` and made.text_at("by") == "ann"
     expect made.int_at("invoices.size") == 3
       and made.json_at("fees") == `[{"id":"F1","amount":8.70}]`
-    expect person("bo").get("/invoices/I2").text_at("match_id") == id
+    expect get("/invoices/I2").text_at("match_id") == id
     expect is_refused(person("bo").delete("/invoices/I2"), 409, "matched")
   })
 }
@@ -128,7 +129,7 @@ test "a reversed match keeps its amounts when a freed invoice is replaced" {
     expect try_reversal(id).status() == 201
     expect person("bo").delete("/invoices/I1").status() == 204
     record("/invoices", "I1", "2027-02-02", "90")
-    expect person("bo").get("/matches/{id}").json_at("invoices.0.amount") == "100.00"
+    expect get("/matches/{id}").json_at("invoices.0.amount") == "100.00"
   })
 }
 

@@ -1,7 +1,7 @@
 import tasks
 import server/scenarios { day, move_clock, power_loss, start }
 import ./desk {
-  add_match, is_refused, january_match, lock, person, record, record_january, report, try_lock,
+  add_match, get, is_refused, january_match, lock, person, record, record_january, report, try_lock,
   with_server,
 }
 
@@ -41,7 +41,7 @@ test "an invoice that's paid in February was unmatched at the end of January" {
     expect report("2027-01").body == before.body
     expect before.json_at("totals.unmatched_invoices") == "130.00"
     expect report("2027-02").json_at("totals.unmatched_invoices") == "30.00"
-    free = person("bo").get("/invoices?unmatched=true")
+    free = get("/invoices?unmatched=true")
     expect free.int_at("items.size") == 1 and free.text_at("items.0.id") == "I2"
   })
 }
@@ -127,7 +127,7 @@ test "a locked month's report reads as it did when it was reviewed, whatever fol
 
     // An invoice that turns up late is booked in February, and so is its match.
     record("/invoices", "I4", "2027-01-02", "40")
-    expect person("bo").get("/invoices/I4").text_at("month") == "2027-02"
+    expect get("/invoices/I4").text_at("month") == "2027-02"
     late = add_match(`{"line":"L2","invoices":["I4"]}`)
     expect report("2027-02").text_at("matches.0.id") == late
 
@@ -203,7 +203,7 @@ test "a match that races with a lock is in exactly one month's report" {
     record_january()
     (id, _) =
       simulate(only: [], () => tasks.all(() => add_match(january_match), () => lock("2027-01")))
-    month = person("bo").get("/matches/{id}").text_at("month")
+    month = get("/matches/{id}").text_at("month")
     expect report(month).contains(id)
     expect report("2027-01").contains(id) != report("2027-02").contains(id)
   })

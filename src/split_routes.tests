@@ -1,17 +1,15 @@
 import tasks
 import server/scenarios
 import ./desk {
-  add_match, is_refused, lock, person, record, report, split, split_json, try_split, with_server,
+  add_match, get, is_refused, lock, person, record, report, split, split_json, try_split,
+  with_server,
 }
 
 with scenarios
 
-fn get(path: Str) -> scenarios.Reply { person("bo").get(path) }
-
 // An invoice of 1,200, and a deposit of 500.
 fn record_october() {
-  body = `{"id":"INV-1","date":"2026-10-02","amount":1200,"description":"Acme"}`
-  expect person("ann").post("/invoices", body).status() == 201
+  record("/invoices", "INV-1", "2026-10-02", "1200", "Acme")
   record("/lines", "L-1", "2026-10-15", "500")
 }
 

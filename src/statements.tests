@@ -1,8 +1,7 @@
 import csv
-import json
 import random
 import server/scenarios { Reply }
-import ./desk { is_refused, person, with_server }
+import ./desk { get, is_refused, person, record, with_server }
 import ./entry { Money }
 
 with scenarios
@@ -17,7 +16,7 @@ test "a statement is read as a spreadsheet saves it" {
   with_server(() => {
     file = "\u{feff}Date, ID ,Balance,Description,Amount\r\n2027-01-05,L1,9,\"Acme, Inc\", -12.5\r\n,,,,\r\n"
     expect person("ann").post("/statements", file, :text).int_at("added") == 1
-    line = person("bo").get("/lines/L1")
+    line = get("/lines/L1")
     expect line.json_at("amount") == "-12.50" and line.text_at("description") == "Acme, Inc"
   })
 }
@@ -51,8 +50,7 @@ test "a row is skipped only if its date and its description are the same too" {
 test "a row is skipped if its line was recorded by hand, with the bank's padding" {
   with_server(() => {
     ann = person("ann")
-    line = `{"id":"L1","date":"2027-01-05","amount":10,"description":"RENT   "}`
-    expect ann.post("/lines", line).status() == 201
+    record("/lines", "L1", "2027-01-05", "10", "RENT   ")
     file = "id,date,amount,description\nL1,2027-01-05,10,RENT   \nL2,2027-01-06,20,TAX    "
     expect ann.post("/statements", file, :text).body == `{"added":1,"already_there":1}`
   })
@@ -63,8 +61,8 @@ test "a late statement skips the locked lines, and books the rest in the earlies
     expect upload("L1,2027-01-05,10").status() == 200
     desk.lock("2027-01")
     expect upload("L1,2027-01-05,10\nL2,2027-01-06,20").body == `{"added":1,"already_there":1}`
-    expect person("bo").get("/lines/L1").text_at("month") == "2027-01"
-    expect person("bo").get("/lines/L2").text_at("month") == "2027-02"
+    expect get("/lines/L1").text_at("month") == "2027-01"
+    expect get("/lines/L2").text_at("month") == "2027-02"
   })
 }
 
@@ -160,7 +158,7 @@ test "a statement that's cut short doesn't add up to its total" {
     refused = upload(cut, "?total=1205.00")
     expect is_refused(refused, 422, "unbalanced")
     expect refused.contains("17.00") and refused.contains("1205.00")
-    expect person("bo").get("/lines/L5").status() == 404
+    expect get("/lines/L5").status() == 404
 
     whole = "{cut}00.00"
     expect upload(whole, "?total=1205").body == `{"added":2,"already_there":0}`
@@ -235,7 +233,7 @@ fn draw_file(edit rng: random.Rng, rows: [Row], others: [Text] = []) -> Text {
 }
 
 fn lines_in_books() -> List<Row> {
-  page = person("bo").get("/lines")
+  page = get("/lines")
   List.filled_by(page.int_at("items.size"), at => Row {
     id: page.text_at("items.{at}.id"),
     date: page.text_at("items.{at}.date"),
@@ -263,11 +261,7 @@ fn draw_text(edit rng: random.Rng, pieces: [Str]) -> Text {
   List.filled_by(rng.below(4), _ => "{pieces[rng.below(pieces.size)]}").join("")
 }
 
-fn add_by_hand(row: Row) {
-  body = desk.entry_json(row.id, row.date, row.amount).trim_suffix("}")
-    + ",\"description\":{json.quote(row.description)}}"
-  expect person("bo").post("/lines", body).status() == 201
-}
+fn Row.record(self) { record("/lines", @id, @date, @amount, @description) }
 
 test "however a line was recorded, the same row is skipped and any other is refused" (seed: u16) {
   with_server(() => {
@@ -275,7 +269,7 @@ test "however a line was recorded, the same row is skipped and any other is refu
     for edit row in rows {
       row.description = draw_text(edit rng, [" ", "\t", "\u{a0}", ",", "\"", "a", "É"])
       if rng.below(2) == 0 {
-        add_by_hand(row)
+        row.record()
       } else {
         expect person("bo").post("/statements", draw_file(edit rng, [row]), :text).status() == 200
       }
@@ -419,13 +413,13 @@ test "wherever a statement is cut, it adds nothing unless it comes to its total"
 test "a total is for all the file's rows and no others, and is checked before an id" (seed: u16) {
   with_server(() => {
     var rng = random.new(seed), rows = draw_rows(edit rng)
-    desk.record("/lines", "other", "2027-01-05", "7")
+    record("/lines", "other", "2027-01-05", "7")
     var is_taken = false
     for row in rows {
       match rng.below(4) {
-        0 | 1 => add_by_hand(row)
+        0 | 1 => row.record()
         2 => {
-          add_by_hand(Row { ..row, amount: "1000" })
+          Row { ..row, amount: "1000" }.record()
           is_taken = true
         }
         else => {}
