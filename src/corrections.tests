@@ -3,7 +3,8 @@ import json
 import tasks
 import server/scenarios { Reply, anonymous, kill, start }
 import ./desk {
-  add_match, get, is_refused, lock, person, record, record_january, report, split, with_server,
+  add_match, get, is_refused, lock, person, record, record_january, report, split, upload,
+  with_server,
 }
 
 with scenarios
@@ -58,8 +59,7 @@ fn correct_a_fee() {
 }
 
 fn import_cash(amount: Int) -> Reply {
-  file = "id,date,amount,description\nL-2,2026-10-21,{amount},Cash"
-  person("ann").post("/statements", file, :text)
+  upload("id,date,amount,description\nL-2,2026-10-21,{amount},Cash")
 }
 
 fn correct_an_imported_line() {

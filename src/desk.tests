@@ -25,6 +25,13 @@ pub fn record(path: Str, id: Str, date: Str, amount: Str, description: Str? = no
   expect person("ann").post(path, entry_json(id, date, amount, description)).status() == 201
 }
 
+pub fn upload(file: Str, query: Str = "", by: TestClient = person("ann")) -> Reply {
+  by.post("/statements{query}", file, :text)
+}
+
+// Uploads the rows under the shortest header that a statement can have.
+pub fn upload_rows(rows: Str, query: Str = "") -> Reply { upload("id,date,amount\n{rows}", query) }
+
 pub fn is_refused(reply: Reply, status: Int, code: Str) -> Bool {
   reply.status() == status and reply.text_at("error") == code
 }

@@ -1,7 +1,7 @@
 // Scenes about what the log says of a statement line that's corrected or deleted.
 import tasks
 import server/scenarios { checkpoint }
-import ./desk { add_match, is_refused, logged_about_lines, person, record, with_server }
+import ./desk { add_match, is_refused, logged_about_lines, person, record, upload, with_server }
 
 with scenarios
 
@@ -10,7 +10,7 @@ test "the log keeps what a line was, once, and no description" {
     (ann, since) = (person("ann"), checkpoint())
     file = "id,date,amount,description\n"
       + "L1,2026-10-01,10,\"Acme, Inc\"\nL2,2026-10-02,20,\"Pipe 12\"\"\"\n"
-    expect ann.post("/statements", file, :text).int_at("added") == 2
+    expect upload(file).int_at("added") == 2
 
     with_key = ann.with_header("idempotency-key", "wipe")
     expect with_key.patch("/lines/L1", `{"amount": 0}`).status() == 200

@@ -6,7 +6,7 @@ import server/scenarios { Reply, anonymous, kill, start }
 import server/two_worlds
 import ./desk {
   add_match, entry_json, is_refused, january_match, lock, person, record, record_january, report,
-  split, split_json, try_lock, with_server,
+  split, split_json, try_lock, upload, upload_rows, with_server,
 }
 
 with scenarios
@@ -56,7 +56,7 @@ test "no reply to a stranger depends on what's in the books" {
     })
 
     for stranger in [anonymous(), person("mallory")] {
-      _ = stranger.post("/statements", "id,date,amount\nL1,2027-01-15,1", :text)
+      _ = upload("id,date,amount\nL1,2027-01-15,1", by: stranger)
       _ = stranger.post("/invoices/I1/split", split_json([("P3", "40"), ("P4", "60")]))
       _ = stranger.delete("/invoices/I4/split")
       for path in ["/lines/L1", "/invoices/I4", "/fees/F1"] {
@@ -128,7 +128,7 @@ test "whatever fails, a statement is imported whole or not at all" {
   set_time_limit(120s)
   with_server(() => {
     file = "id,date,amount\nL1,2027-01-05,1\nL2,2027-01-06,2\nL3,2027-01-07,3"
-    reply = simulate(() => person("ann").post("/statements", file, :text))
+    reply = simulate(() => upload(file))
     count = person("ann").get("/lines").int_at("items.size")
     expect count == 3 or (count == 0 and reply.end is not :status(200))
   })
@@ -143,7 +143,7 @@ fn set_up(name: Str) -> Customer {
   var ids = List<Text>()
   for n in 0..4 {
     id = "{name}-{n}"
-    expect ann.post("/statements", "id,date,amount\n{id},{date},2", :text).status() == 200
+    expect upload_rows("{id},{date},2").status() == 200
     record("/invoices", id, date, "3")
     record("/fees", id, date, "1")
     if n == 2 { lock(date.first_bytes(7)) }

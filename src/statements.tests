@@ -1,21 +1,17 @@
 import csv
 import random
-import server/scenarios { Reply }
-import ./desk { get, is_refused, person, record, with_server }
+import server/scenarios
+import ./desk { get, is_refused, person, record, upload, upload_rows, with_server }
 import ./entry { Money }
 
 with scenarios
 
-fn upload(rows: Str, query: Str = "") -> Reply {
-  person("ann").post("/statements{query}", "id,date,amount\n{rows}", :text)
-}
-
-fn line_count() -> Int { person("ann").get("/lines").int_at("items.size") }
+fn line_count() -> Int { get("/lines").int_at("items.size") }
 
 test "a statement is read as a spreadsheet saves it" {
   with_server(() => {
     file = "\u{feff}Date, ID ,Balance,Description,Amount\r\n2027-01-05,L1,9,\"Acme, Inc\", -12.5\r\n,,,,\r\n"
-    expect person("ann").post("/statements", file, :text).int_at("added") == 1
+    expect upload(file).int_at("added") == 1
     line = get("/lines/L1")
     expect line.json_at("amount") == "-12.50" and line.text_at("description") == "Acme, Inc"
   })
@@ -24,43 +20,41 @@ test "a statement is read as a spreadsheet saves it" {
 test "columns that aren't read may share a name" {
   with_server(() => {
     file = "id,date,amount,Currency,Balance,Currency\nL1,2027-01-05,10,EUR,90,EUR"
-    expect person("ann").post("/statements", file, :text).body == `{"added":1,"already_there":0}`
+    expect upload(file).body == `{"added":1,"already_there":0}`
   })
 }
 
 test "statements that overlap record each line once" {
   with_server(() => {
-    expect upload("L1,2027-01-05,10\nL2,2027-01-06,20").body == `{"added":2,"already_there":0}`
-    expect upload("L2,2027-01-06,20\nL3,2027-01-06,20").body == `{"added":1,"already_there":1}`
+    expect upload_rows("L1,2027-01-05,10\nL2,2027-01-06,20").body == `{"added":2,"already_there":0}`
+    expect upload_rows("L2,2027-01-06,20\nL3,2027-01-06,20").body == `{"added":1,"already_there":1}`
     expect line_count() == 3
   })
 }
 
 test "a row is skipped only if its date and its description are the same too" {
   with_server(() => {
-    ann = person("ann")
     file = "id,date,amount,description\nL1,2027-01-05,10,Rent"
-    expect ann.post("/statements", file, :text).int_at("added") == 1
+    expect upload(file).int_at("added") == 1
     for other in [file.replace("-05", "-06"), file.replace("Rent", "Tax")] {
-      expect is_refused(ann.post("/statements", other, :text), 409, "id_taken")
+      expect is_refused(upload(other), 409, "id_taken")
     }
   })
 }
 
 test "a row is skipped if its line was recorded by hand, with the bank's padding" {
   with_server(() => {
-    ann = person("ann")
     record("/lines", "L1", "2027-01-05", "10", "RENT   ")
     file = "id,date,amount,description\nL1,2027-01-05,10,RENT   \nL2,2027-01-06,20,TAX    "
-    expect ann.post("/statements", file, :text).body == `{"added":1,"already_there":1}`
+    expect upload(file).body == `{"added":1,"already_there":1}`
   })
 }
 
 test "a late statement skips the locked lines, and books the rest in the earliest open month" {
   with_server(() => {
-    expect upload("L1,2027-01-05,10").status() == 200
+    expect upload_rows("L1,2027-01-05,10").status() == 200
     desk.lock("2027-01")
-    expect upload("L1,2027-01-05,10\nL2,2027-01-06,20").body == `{"added":1,"already_there":1}`
+    expect upload_rows("L1,2027-01-05,10\nL2,2027-01-06,20").body == `{"added":1,"already_there":1}`
     expect get("/lines/L1").text_at("month") == "2027-01"
     expect get("/lines/L2").text_at("month") == "2027-02"
   })
@@ -68,14 +62,14 @@ test "a late statement skips the locked lines, and books the rest in the earlies
 
 test "a statement with a bad row adds nothing" {
   with_server(() => {
-    expect upload("L1,2027-01-05,10").status() == 200
-    changed = upload("L2,2027-01-06,20\nL1,2027-01-05,11")
+    expect upload_rows("L1,2027-01-05,10").status() == 200
+    changed = upload_rows("L2,2027-01-06,20\nL1,2027-01-05,11")
     expect is_refused(changed, 409, "id_taken") and changed.contains("Row 3")
-    expect is_refused(upload("L2,2027-01-06,20\nL2,2027-01-06,20"), 400, "id_repeated")
+    expect is_refused(upload_rows("L2,2027-01-06,20\nL2,2027-01-06,20"), 400, "id_repeated")
     for row in [
       "L3,2027-01-06,0.001", "L3,2027-01-06,\"1,50\"", "L3,2027-01-06,", "L3,1/6/27,1", "L3", "\"",
     ] {
-      expect upload("L2,2027-01-06,20\n{row}").status() == 400
+      expect upload_rows("L2,2027-01-06,20\n{row}").status() == 400
     }
 
     expect line_count() == 1
@@ -91,7 +85,7 @@ test "a refusal names the row as a spreadsheet numbers it, or the line in the fi
       ("L2,2027-01-06,20,Acme, Inc", "on line 5"),
       ("L2,2027-01-06,20,\"cut short", "on line 5"),
     ] {
-      reply = person("ann").post("/statements", top + row, :text)
+      reply = upload(top + row)
       expect reply.status() == 400 and reply.contains(place)
     }
   })
@@ -99,7 +93,7 @@ test "a refusal names the row as a spreadsheet numbers it, or the line in the fi
 
 test "a file that isn't a statement is refused" {
   with_server(() => {
-    expect person("ann").post("/statements", each("", "L1,2027-01-05,10"), :text).status() == 400
+    expect upload(each("", "L1,2027-01-05,10")).status() == 400
     expect person("ann").call_with_bytes("POST", "/statements", [0xff]).status() == 400
   })
 }
@@ -108,45 +102,44 @@ test "a file that isn't a statement is refused" {
 test "a statement that has lost its line breaks is refused" {
   with_server(() => {
     file = "id,date,amount,descriptionL1,2027-01-05,10,RentL2,2027-01-06,20,Tax"
-    expect person("ann").post("/statements", file, :text).status() == 400
+    expect upload(file).status() == 400
   })
 }
 
 test "two stray quotes can't swallow a row" {
   with_server(() => {
-    ann = person("ann")
     file = "id,date,amount,description\nL1,2026-10-01,10,\"Acme\nL2,2026-10-02,20,Pipe 12\"\n"
     for sent in [file, file.replace("\n", "\r\n"), file.replace("description", "memo")] {
-      reply = ann.post("/statements", sent, :text)
+      reply = upload(sent)
       expect reply.status() == 400 and reply.contains("on line 2")
     }
 
     in_header = "id,date,amount,\"memo\nL1,2026-10-01,10,Pipe 12\"\nL2,2026-10-02,20,x\n"
-    refused = ann.post("/statements", in_header, :text)
+    refused = upload(in_header)
     expect refused.status() == 400 and refused.contains("on line 1")
     expect line_count() == 0
 
     quoted = "id,date,amount,description\r\n"
       + "L1,2026-10-01,10,\"Acme, Inc\"\r\nL2,2026-10-02,20,\"Pipe 12\"\"\"\r\n"
-    expect ann.post("/statements", quoted, :text).body == `{"added":2,"already_there":0}`
-    expect ann.get("/lines/L2").text_at("description") == `Pipe 12"`
+    expect upload(quoted).body == `{"added":2,"already_there":0}`
+    expect get("/lines/L2").text_at("description") == `Pipe 12"`
   })
 }
 
 test "a statement's 1.200 is refused, though a JSON amount may be written so" {
   with_server(() => {
-    ann = person("ann")
     top = "id,date,amount,description\nL3,2026-10-03,1200,Sale\n"
     for amount in ["-12.500", "1.200", "0.000", "1.2000", `"1.200"`] {
-      reply = ann.post("/statements", "{top}L4,2026-10-04,{amount},Refund", :text)
+      reply = upload("{top}L4,2026-10-04,{amount},Refund")
       expect reply.status() == 400 and reply.contains("on line 3")
-      expect ann.get("/lines/L3").status() == 404
+      expect get("/lines/L3").status() == 404
     }
 
-    imported = ann.post("/statements", "{top}L4,2026-10-04,-12.5,Refund", :text)
+    imported = upload("{top}L4,2026-10-04,-12.5,Refund")
     expect imported.body == `{"added":2,"already_there":0}`
 
-    fee = ann.post("/fees", `{"id":"F0","date":"2026-10-01","amount":1.200,"description":"a\nb"}`)
+    fee = person("ann")
+      .post("/fees", `{"id":"F0","date":"2026-10-01","amount":1.200,"description":"a\nb"}`)
     expect fee.status() == 201 and fee.json_at("amount") == "1.20"
     expect fee.text_at("description") == "a\nb"
   })
@@ -155,26 +148,26 @@ test "a statement's 1.200 is refused, though a JSON amount may be written so" {
 test "a statement that's cut short doesn't add up to its total" {
   with_server(() => {
     cut = "L5,2026-10-05,5.00\nL6,2026-10-06,12"
-    refused = upload(cut, "?total=1205.00")
+    refused = upload_rows(cut, "?total=1205.00")
     expect is_refused(refused, 422, "unbalanced")
     expect refused.contains("17.00") and refused.contains("1205.00")
     expect get("/lines/L5").status() == 404
 
     whole = "{cut}00.00"
-    expect upload(whole, "?total=1205").body == `{"added":2,"already_there":0}`
-    expect upload(whole, "?total=1205").body == `{"added":0,"already_there":2}`
-    expect is_refused(upload(whole, "?total=0"), 422, "unbalanced")
-    expect is_refused(upload(cut, "?total=1205.00"), 422, "unbalanced")
-    expect is_refused(upload(cut), 409, "id_taken")
+    expect upload_rows(whole, "?total=1205").body == `{"added":2,"already_there":0}`
+    expect upload_rows(whole, "?total=1205").body == `{"added":0,"already_there":2}`
+    expect is_refused(upload_rows(whole, "?total=0"), 422, "unbalanced")
+    expect is_refused(upload_rows(cut, "?total=1205.00"), 422, "unbalanced")
+    expect is_refused(upload_rows(cut), 409, "id_taken")
   })
 }
 
 test "an import takes one good total, and no other query" {
   with_server(() => {
     row = "L4,2026-10-04,-12.5"
-    expect upload(row).status() == 200
+    expect upload_rows(row).status() == 200
     for query in ["?total=-12.50", "?%74otal=%2D12.5", "?total=-12.50&", "?"] {
-      expect upload(row, query).body == `{"added":0,"already_there":1}`
+      expect upload_rows(row, query).body == `{"added":0,"already_there":1}`
     }
 
     for query in [
@@ -183,7 +176,7 @@ test "an import takes one good total, and no other query" {
       "?total=-12,50", "?total=-12.50,", "?total=-12.50%0A", "?total=%22-12.50%22", "?total=%ff",
       "?total=100000000000000000",
     ] {
-      expect upload("{row}\nL0,2026-10-04,0", query).status() == 400
+      expect upload_rows("{row}\nL0,2026-10-04,0", query).status() == 400
     }
 
     expect line_count() == 1
@@ -193,13 +186,12 @@ test "an import takes one good total, and no other query" {
 test "a total may be larger than an amount" {
   with_server(() => {
     rows = "B1,2026-12-01,9999999999.99\nB2,2026-12-01,9999999999.99"
-    expect is_refused(upload(rows, "?total=-90000000000000000"), 422, "unbalanced")
-    expect upload(rows, "?total=19999999999.98").body == `{"added":2,"already_there":0}`
+    expect is_refused(upload_rows(rows, "?total=-90000000000000000"), 422, "unbalanced")
+    expect upload_rows(rows, "?total=19999999999.98").body == `{"added":2,"already_there":0}`
   })
 }
 
-// The rest of the tests draw their statements.
-
+// A statement's row, as the tests that draw their statements write it and read it back.
 data Row { id: Text, date: Text, amount: Text, description: Text }
 
 fn draw_rows(edit rng: random.Rng) -> List<Row> {
@@ -248,7 +240,7 @@ test "whatever became of its line breaks, a statement that's accepted is in the 
     rows = draw_rows(edit rng)
     ending = ["\n", "\r\n", "\r", "", " ", `\n`][rng.below(6)]
     file = draw_file(edit rng, rows, ["balance"]).replace("\n", ending) + ["", "\n"][rng.below(2)]
-    reply = person("ann").post("/statements", file, :text)
+    reply = upload(file)
     if ending.contains("\n") {
       expect reply.status() == 200 and lines_in_books() == rows
     } else {
@@ -271,12 +263,12 @@ test "however a line was recorded, the same row is skipped and any other is refu
       if rng.below(2) == 0 {
         row.record()
       } else {
-        expect person("bo").post("/statements", draw_file(edit rng, [row]), :text).status() == 200
+        expect upload(draw_file(edit rng, [row]), by: person("bo")).status() == 200
       }
     }
 
     recorded = lines_in_books()
-    same = person("ann").post("/statements", draw_file(edit rng, rows), :text)
+    same = upload(draw_file(edit rng, rows))
     expect same.status() == 200 and same.int_at("already_there") == rows.size
 
     edit changed = rows[rng.below(rows.size)]
@@ -286,7 +278,7 @@ test "however a line was recorded, the same row is skipped and any other is refu
       else => changed.description += "."
     }
 
-    other = person("ann").post("/statements", draw_file(edit rng, rows), :text)
+    other = upload(draw_file(edit rng, rows))
     expect is_refused(other, 409, "id_taken") and lines_in_books() == recorded
   })
 }
@@ -298,11 +290,10 @@ test "other columns change nothing, unless they repeat one that's read" (seed: u
     others = List.filled_by(rng.below(8), _ => draw_text(edit rng, ["ref", "Ref", " ", ",", "\""]))
     repeat: Text = ["id", "Date", " amount", "DESCRIPTION "][rng.below(4)]
     unclear = draw_file(edit rng, rows, others + [repeat])
-    expect person("ann").post("/statements", unclear, :text).status() == 400
+    expect upload(unclear).status() == 400
     expect lines_in_books().is_empty()
 
-    expect person("ann").post("/statements", draw_file(edit rng, rows, others), :text).status()
-      == 200
+    expect upload(draw_file(edit rng, rows, others)).status() == 200
     expect lines_in_books() == rows
   })
 }
@@ -320,7 +311,7 @@ test "wherever two quotes fall, every row is in the books, or none is" (seed: u1
     cells[top][left].insert(0, "\"")
     cells[bottom][right].add("\"")
     file = cells.map(row => row.join(",")).join(["\n", "\r\n"][rng.below(2)])
-    reply = person("ann").post("/statements", file, :text)
+    reply = upload(file)
     if (top, left) == (bottom, right) {
       expect reply.status() == 200 and lines_in_books() == rows
     } else {
@@ -339,7 +330,7 @@ test "a line break in any cell is refused, even where it would be trimmed or ski
           var broken = copy cells, file = csv.Writer.for_programs(',')
           broken[row][column].add(line_break)
           for written in broken { file.write_row(written) }
-          reply = person("ann").post("/statements", "\n" + file.take_text(), :text)
+          reply = upload("\n" + file.take_text())
           expect reply.status() == 400 and reply.contains("on line {row + 2}")
         }
       }
@@ -372,7 +363,7 @@ test "an amount is saved at its value if it has at most two places, and else ref
     (at, amount) = (rng.below(rows.size), draw_amount(edit rng))
     rows[at].amount = amount.text
     rows[at].description = "1.200"  // Only an amount's places count.
-    reply = person("ann").post("/statements", draw_file(edit rng, rows, ["balance"]), :text)
+    reply = upload(draw_file(edit rng, rows, ["balance"]))
     if amount.places <= 2 {
       rows[at].amount = Money.units(amount.cents).text()
       expect reply.status() == 200 and lines_in_books() == rows
@@ -392,9 +383,9 @@ test "wherever a statement is cut, it adds nothing unless it comes to its total"
     var rng = random.new(seed)
     rows = draw_rows(edit rng)
     file = draw_file(edit rng, rows)
-    path = "/statements?total={sum_of(rows)}"
+    query = "?total={sum_of(rows)}"
     for size in 0..=file.size {
-      reply = person("ann").post(path, file[..size], :text)
+      reply = upload(file[..size], query)
       if reply.status() != 200 {
         expect size < file.size and reply.status() is 400 | 422 and line_count() == 0
         continue
@@ -428,14 +419,14 @@ test "a total is for all the file's rows and no others, and is checked before an
 
     (before, file) = (lines_in_books(), draw_file(edit rng, rows))
     for total in [sum_of(rows) - 0.01, sum_of(rows) + 0.01, sum_of(rows) + 7] {
-      path = "/statements?total={total}"
-      expect person("ann").post(path, "{file}x", :text).status() == 400
-      refused = person("ann").post(path, file, :text)
+      query = "?total={total}"
+      expect upload("{file}x", query).status() == 400
+      refused = upload(file, query)
       expect is_refused(refused, 422, "unbalanced") and lines_in_books() == before
       expect refused.contains("{total}") and refused.contains("{sum_of(rows)}")
     }
 
-    reply = person("ann").post("/statements?total={sum_of(rows)}", file, :text)
+    reply = upload(file, "?total={sum_of(rows)}")
     if is_taken {
       expect is_refused(reply, 409, "id_taken") and lines_in_books() == before
     } else {
@@ -448,21 +439,21 @@ test "a total is written just as a row's amount is" (seed: u16) {
   with_server(() => {
     var rng = random.new(seed)
     text = draw_amount(edit rng).text + ["", "", "e2", "E-1", "e-0", ".", "x"][rng.below(7)]
-    as_row = upload("L1,2027-01-05,{text}")
+    as_row = upload_rows("L1,2027-01-05,{text}")
     amount = lines_in_books().first()?.amount else "0"
-    as_total = upload("L2,2027-01-05,{amount}", "?total={text.percent_encode()}")
+    as_total = upload_rows("L2,2027-01-05,{amount}", "?total={text.percent_encode()}")
     expect (as_row.status(), as_total.status()) is (200, 200) | (400, 400)
   })
 }
 
 test "a retry with a wrong total is refused for that, and not for its key" {
   with_server(() => {
-    ann = person("ann").with_header("idempotency-key", "october")
+    with_key = person("ann").with_header("idempotency-key", "october")
     file = "id,date,amount\nL1,2026-10-01,10"
     for _ in 0..2 {
-      expect ann.post("/statements?total=10", file, :text).int_at("added") == 1
+      expect upload(file, "?total=10", by: with_key).int_at("added") == 1
     }
 
-    expect is_refused(ann.post("/statements?total=11", file, :text), 422, "unbalanced")
+    expect is_refused(upload(file, "?total=11", by: with_key), 422, "unbalanced")
   })
 }
