@@ -19,104 +19,122 @@ fn correct(path: Str, body: Str) -> Reply {
 
 fn every_entry() -> List<Text> { ["/lines", "/invoices", "/fees"].map(path => get(path).body) }
 
-fn correct_an_invoice_and_its_line() {
-  record("/invoices", "INV-1", "2026-10-02", "1020", "Acme")
-  record("/lines", "L-1", "2026-10-15", "1200", "Transfer")
-  for _ in 0..2 {
-    expect correct("/invoices/INV-1", `{"amount": 1200}`).body
-      == `{"id":"INV-1","date":"2026-10-02","month":"2026-10","amount":1200.00,"description":"Acme",`
-        + `"match_id":null,"part_of":null,"parts":[],"outstanding":1200.00}`
-  }
-
-  expect report("2026-10").json_at("totals.unmatched_invoices") == "1200.00"
-  match_id = add_match(`{"line":"L-1","invoices":["INV-1"]}`)
-
-  renamed = correct("/invoices/INV-1", `{"description": "Acme Ltd"}`)
-  expect renamed.text_at("description") == "Acme Ltd" and renamed.text_at("match_id") == match_id
-  expect renamed.json_at("outstanding") == "0.00"
-  _ = correct("/lines/L-1", `{"description": ""}`)
-  expect report("2026-10").json_at("lines.0")
-    == `{"id":"L-1","date":"2026-10-15","month":"2026-10","amount":1200.00,"description":""}`
+fn expect_a_restart_to_keep_every_entry() {
+  before = every_entry()
+  kill()
+  start([])
+  expect every_entry() == before
 }
 
-fn correct_a_fee() {
-  record("/fees", "F/1", "2026-10-20", "87", "Card")
-  _ = correct("/fees/F%2F1", `{"amount": 8.70, "description": "Card fee"}`)
-  for body in [
-    `{}`,
-    `{"amount": 8.705}`,
-    `{"amount": 10000000000}`,
-    `{"amount": 5, "date": "2026-10-21"}`,
-    "\{\"amount\": 5, \"description\": \"{"x".repeat(501)}\"}",
-  ] {
-    expect try_correct("/fees/F%2F1", body).status() == 400
-  }
+test "a corrected invoice is matched, and then it and its line get new descriptions" {
+  with_server(() => {
+    record("/invoices", "INV-1", "2026-10-02", "1020", "Acme")
+    record("/lines", "L-1", "2026-10-15", "1200", "Transfer")
+    for _ in 0..2 {
+      expect correct("/invoices/INV-1", `{"amount": 1200}`).body
+        == `{"id":"INV-1","date":"2026-10-02","month":"2026-10","amount":1200.00,"description":"Acme",`
+          + `"match_id":null,"part_of":null,"parts":[],"outstanding":1200.00}`
+    }
 
-  expect try_correct("/fees/INV-1", `{"amount": 5}`).status() == 404
-  expect anonymous().patch("/fees/F%2F1", `{"amount": 5}`).status() == 401
-  fee = get("/fees/F%2F1")
-  expect fee.json_at("amount") == "8.70" and fee.text_at("description") == "Card fee"
+    expect report("2026-10").json_at("totals.unmatched_invoices") == "1200.00"
+    match_id = add_match(`{"line":"L-1","invoices":["INV-1"]}`)
+
+    renamed = correct("/invoices/INV-1", `{"description": "Acme Ltd"}`)
+    expect renamed.text_at("description") == "Acme Ltd" and renamed.text_at("match_id") == match_id
+    expect renamed.json_at("outstanding") == "0.00"
+    _ = correct("/lines/L-1", `{"description": ""}`)
+    expect report("2026-10").json_at("lines.0")
+      == `{"id":"L-1","date":"2026-10-15","month":"2026-10","amount":1200.00,"description":""}`
+    expect_a_restart_to_keep_every_entry()
+  })
+}
+
+test "a fee is corrected, but not by a bad body, an invoice's id or a stranger" {
+  with_server(() => {
+    record("/invoices", "INV-1", "2026-10-02", "1200")
+    record("/fees", "F/1", "2026-10-20", "87", "Card")
+    _ = correct("/fees/F%2F1", `{"amount": 8.70, "description": "Card fee"}`)
+    for body in [
+      `{}`,
+      `{"amount": 8.705}`,
+      `{"amount": 10000000000}`,
+      `{"amount": 5, "date": "2026-10-21"}`,
+      "\{\"amount\": 5, \"description\": \"{"x".repeat(501)}\"}",
+    ] {
+      expect try_correct("/fees/F%2F1", body).status() == 400
+    }
+
+    expect try_correct("/fees/INV-1", `{"amount": 5}`).status() == 404
+    expect anonymous().patch("/fees/F%2F1", `{"amount": 5}`).status() == 401
+    fee = get("/fees/F%2F1")
+    expect fee.json_at("amount") == "8.70" and fee.text_at("description") == "Card fee"
+    expect_a_restart_to_keep_every_entry()
+  })
 }
 
 fn import_cash(amount: Int) -> Reply {
   upload("id,date,amount,description\nL-2,2026-10-21,{amount},Cash")
 }
 
-fn correct_an_imported_line() {
-  expect import_cash(45).int_at("added") == 1
-  expect import_cash(54).status() == 409
-  _ = correct("/lines/L-2", `{"amount": 54}`)
-  again = import_cash(54)
-  expect again.status() == 200 and again.int_at("added") == 0
-  expect import_cash(45).status() == 409
-  expect report("2026-10").json_at("totals.lines") == "1254.00"
-}
-
-fn correct_a_split_invoice() {
-  record("/invoices", "INV-2", "2026-10-05", "300", "Bolt")
-  split("INV-2", [("P1", "100"), ("P2", "200")])
-  _ = correct("/invoices/P1", `{"description": "Deposit"}`)
-  whole = correct("/invoices/INV-2", `{"description": "Bolt Ltd"}`)
-  expect get("/invoices/P1").text_at("description") == "Deposit"
-  expect get("/invoices/P2").text_at("description") == "Bolt"
-  expect whole.text_at("description") == "Bolt Ltd"
-  expect whole.json_at("parts") == `["P1","P2"]` and whole.json_at("outstanding") == "300.00"
-}
-
-// Returns October's report, as it was at the lock.
-fn correct_around_a_lock() -> Text {
-  stale = person("olga").with_header("if-match", report("2026-10").header("etag"))
-  _ = correct("/fees/F%2F1", `{"amount": 9}`)
-  expect stale.post("/months/2026-10/lock", "").status() == 412
-  lock("2026-10")
-  october = report("2026-10")
-  expect october.json_at("totals.unmatched_fees") == "9.00"
-  for body in [`{"amount": 8.70}`, `{"description": "Card"}`] {
-    expect is_refused(try_correct("/fees/F%2F1", body), 409, "locked")
-  }
-
-  october.body
-}
-
-fn correct_a_late_invoice() {
-  record("/invoices", "INV-3", "2026-10-30", "60")
-  expect correct("/invoices/INV-3", `{"amount": -60}`).text_at("month") == "2026-11"
-  expect report("2026-11").json_at("totals.unmatched_invoices") == "240.00"
-}
-
-test "slips are corrected through a month, its lock and a restart" {
+test "an import compares its row with the corrected line" {
   with_server(() => {
-    correct_an_invoice_and_its_line()
-    correct_a_fee()
-    correct_an_imported_line()
-    correct_a_split_invoice()
-    october = correct_around_a_lock()
-    correct_a_late_invoice()
+    record("/lines", "L-1", "2026-10-15", "1200")
+    expect import_cash(45).int_at("added") == 1
+    expect import_cash(54).status() == 409
+    _ = correct("/lines/L-2", `{"amount": 54}`)
+    again = import_cash(54)
+    expect again.status() == 200 and again.int_at("added") == 0
+    expect import_cash(45).status() == 409
+    expect report("2026-10").json_at("totals.lines") == "1254.00"
+    expect_a_restart_to_keep_every_entry()
+  })
+}
 
-    before = every_entry()
-    kill()
-    start([])
-    expect every_entry() == before and report("2026-10").body == october
+test "a split invoice and each of its parts are corrected by themselves" {
+  with_server(() => {
+    record("/invoices", "INV-2", "2026-10-05", "300", "Bolt")
+    split("INV-2", [("P1", "100"), ("P2", "200")])
+    _ = correct("/invoices/P1", `{"description": "Deposit"}`)
+    whole = correct("/invoices/INV-2", `{"description": "Bolt Ltd"}`)
+    expect get("/invoices/P1").text_at("description") == "Deposit"
+    expect get("/invoices/P2").text_at("description") == "Bolt"
+    expect whole.text_at("description") == "Bolt Ltd"
+    expect whole.json_at("parts") == `["P1","P2"]` and whole.json_at("outstanding") == "300.00"
+    expect report("2026-11").json_at("totals.unmatched_invoices") == "300.00"
+    expect_a_restart_to_keep_every_entry()
+  })
+}
+
+test "a correction before a lock is in its report, and one after it is refused" {
+  with_server(() => {
+    record("/lines", "L-1", "2026-10-15", "1200")
+    record("/fees", "F/1", "2026-10-20", "8.70", "Card fee")
+    stale = person("olga").with_header("if-match", report("2026-10").header("etag"))
+    _ = correct("/fees/F%2F1", `{"amount": 9}`)
+    expect stale.post("/months/2026-10/lock", "").status() == 412
+    lock("2026-10")
+    october = report("2026-10")
+    expect october.json_at("totals.unmatched_fees") == "9.00"
+    for body in [`{"amount": 8.70}`, `{"description": "Card"}`] {
+      expect is_refused(try_correct("/fees/F%2F1", body), 409, "locked")
+    }
+
+    expect_a_restart_to_keep_every_entry()
+    expect report("2026-10").body == october.body
+  })
+}
+
+test "an invoice that turns up after its month's lock is corrected in the next month" {
+  with_server(() => {
+    record("/lines", "L-1", "2026-10-15", "1200")
+    record("/invoices", "INV-2", "2026-10-05", "300")
+    lock("2026-10")
+    october = report("2026-10")
+    record("/invoices", "INV-3", "2026-10-30", "60")
+    expect correct("/invoices/INV-3", `{"amount": -60}`).text_at("month") == "2026-11"
+    expect report("2026-11").json_at("totals.unmatched_invoices") == "240.00"
+    expect_a_restart_to_keep_every_entry()
+    expect report("2026-10").body == october.body
   })
 }
 

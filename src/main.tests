@@ -52,7 +52,7 @@ test "no reply to a stranger depends on what's in the books" {
       record_january()
       record("/invoices", "I4", "2027-01-04", "3")
       split("I4", [("P1", "1"), ("P2", "2")])
-      close_and_correct()[2]
+      match_lock_and_reverse()[2]
     })
 
     for stranger in [anonymous(), person("mallory")] {
@@ -98,7 +98,7 @@ test "a token that's in both lists can't lock" {
 }
 
 // A match, a lock and a reversal, each of which needs the one before it.
-fn close_and_correct() -> List<Reply> {
+fn match_lock_and_reverse() -> List<Reply> {
   olga = person("olga")
   made = olga.with_header("idempotency-key", "match").post("/matches", january_match)
   if made.end is not :status(201) { return [] }
@@ -114,8 +114,8 @@ test "whatever fails, what was acknowledged is kept, and a retry records nothing
   set_time_limit(120s)
   with_server(() => {
     record_january()
-    acknowledged = simulate(() => close_and_correct())
-    retried = close_and_correct()
+    acknowledged = simulate(() => match_lock_and_reverse())
+    retried = match_lock_and_reverse()
     expect retried.size == 3
     for at, reply in acknowledged { expect retried[at].body == reply.body }
     expect report("2027-01").int_at("matches.size") == 1
