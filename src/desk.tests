@@ -36,6 +36,10 @@ pub fn is_refused(reply: Reply, status: Int, code: Str) -> Bool {
   reply.status() == status and reply.text_at("error") == code
 }
 
+pub fn is_refused_at(reply: Reply, status: Int, code: Str, field: Str) -> Bool {
+  is_refused(reply, status, code) and reply.text_at("field") == field
+}
+
 pub fn with_server(scene: fn()) { scenarios.run(main.main, settings: tokens, scene) }
 
 // A deposit of 291.30 covers three invoices, less a fee.
@@ -75,6 +79,19 @@ pub fn try_split(id: Str, parts: [(Str, Str)]) -> Reply {
 }
 
 pub fn split(id: Str, parts: [(Str, Str)]) { expect try_split(id, parts).status() == 201 }
+
+// I (10) is split into a (4) and b (6), and b into c (1) and d (5). The line M is matched with a,
+// and the lines Z (0) and "L 1" (7) are free. Returns the match's id.
+pub fn record_nested_splits() -> Text {
+  record("/invoices", "I", "2026-10-01", "10")
+  for (id, amount) in [("M", "4"), ("Z", "0"), ("L 1", "7")] {
+    record("/lines", id, "2026-10-01", amount)
+  }
+
+  split("I", [("a", "4"), ("b", "6")])
+  split("b", [("c", "1"), ("d", "5")])
+  add_match(`{"line":"M","invoices":["a"]}`)
+}
 
 // What the log has said since then about changes to statement lines.
 pub fn logged_about_lines(since: Checkpoint) -> List<Text> {

@@ -1,5 +1,7 @@
 import server/scenarios
-import ./desk { entry_json, get, person, record, with_server }
+import ./desk {
+  entry_json, get, is_refused, lock, person, record, record_nested_splits, upload_rows, with_server,
+}
 import ./entry { EntryId }
 
 with scenarios
@@ -50,6 +52,48 @@ test "a list comes in pages, in the order of its ids" {
     second = get("{path}&from={first.text_at("next")}")
     expect second.int_at("items.size") == 1 and second.text_at("items.0.id") == "c"
     expect second.json_at("next") == "null"
+  })
+}
+
+test "a page has 100 items unless it's given a limit, and a cursor is only for its own list" {
+  with_server(() => {
+    rows = List.filled_by(101, n => "L{n.zero_pad(3)},2026-10-01,1")
+    expect upload_rows(rows.join("\n")).int_at("added") == 101
+    next = get("/lines").text_at("next")
+    for query in ["", "?from=zzz", "?limt=1", "?from={next}&unmatched=true"] {
+      page = get("/lines{query}")
+      expect page.int_at("items.size") == 100
+      for n in 0..100 { expect page.text_at("items.{n}.id") == "L{n.zero_pad(3)}" }
+    }
+
+    last = get("/lines?from={next}")
+    expect last.int_at("items.size") == 1 and last.text_at("items.0.id") == "L100"
+    for query in ["limit=1000", "limit=1000&unmatched=true"] {
+      expect get("/lines?{query}").int_at("items.size") == 101
+    }
+
+    for query in ["limit=0", "limit=1001", "unmatched=maybe"] {
+      expect get("/lines?{query}").status() == 400
+    }
+  })
+}
+
+test "an amount may be in quotes" {
+  with_server(() => {
+    added = person("ann").post("/invoices", entry_json("I", "2026-10-01", `"10"`))
+    expect added.status() == 201 and added.json_at("amount") == "10.00"
+  })
+}
+
+test "a deletion is refused for a part or a split before a lock, and for a lock before a match" {
+  with_server(() => {
+    _ = record_nested_splits()
+    is_locked = each(false, true)
+    if is_locked { lock("2026-10") }
+    ann = person("ann")
+    for id in ["a", "b"] { expect is_refused(ann.delete("/invoices/{id}"), 409, "part") }
+    expect is_refused(ann.delete("/invoices/I"), 409, "split")
+    expect is_refused(ann.delete("/lines/M"), 409, if is_locked { "locked" } else { "matched" })
   })
 }
 

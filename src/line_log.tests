@@ -29,6 +29,15 @@ test "the log keeps what a line was, once, and no description" {
   })
 }
 
+test "an id that has a space is logged in quotes" {
+  with_server(() => {
+    record("/lines", "L 1", "2026-10-01", "7")
+    since = checkpoint()
+    expect person("ann").patch("/lines/L%201", `{"amount": 8}`).status() == 200
+    expect logged_about_lines(since) == [`line "L 1" corrected by ann from 7.00 to 8.00`]
+  })
+}
+
 test "a change that's refused logs no amounts" {
   with_server(() => {
     record("/lines", "L3", "2026-10-03", "1200")

@@ -5,8 +5,8 @@ import server/request_search
 import server/scenarios { Reply, anonymous, kill, start }
 import server/two_worlds
 import ./desk {
-  add_match, entry_json, is_refused, january_match, lock, person, record, record_january, report,
-  split, split_json, try_lock, upload, upload_rows, with_server,
+  add_match, entry_json, get, is_refused, january_match, lock, person, record, record_january,
+  report, split, split_json, try_lock, upload, upload_rows, with_server,
 }
 
 with scenarios
@@ -95,6 +95,21 @@ test "a token that's in both lists can't lock" {
     "OWNER_TOKENS=olga:olga-0123456789abcdef", "BOOKKEEPER_TOKENS=ann:olga-0123456789abcdef",
   ]
   scenarios.run(main, settings: settings, () => { expect try_lock("2027-01").status() == 403 })
+}
+
+fn add_fee_with_key(name: Str, id: Str) -> Reply {
+  person(name).with_header("idempotency-key", "k").post("/fees", entry_json(id, "2026-10-01", "1"))
+}
+
+test "an idempotency key is for one person's one request" {
+  with_server(() => {
+    (first, again) = (add_fee_with_key("ann", "F1"), add_fee_with_key("ann", "F1"))
+    expect first.status() == 201 and again.status() == 201 and again.body == first.body
+    expect is_refused(add_fee_with_key("ann", "F2"), 409, "key_reused")
+    expect get("/fees/F2").status() == 404
+    expect is_refused(add_fee_with_key("olga", "F1"), 409, "id_taken")
+    expect add_fee_with_key("olga", "F3").status() == 201
+  })
 }
 
 // A match, a lock and a reversal, each of which needs the one before it.

@@ -1,8 +1,8 @@
 import tasks
 import server/scenarios
 import ./desk {
-  add_match, get, is_refused, january_match, lock, person, record, record_january, report,
-  with_server,
+  add_match, get, is_refused, is_refused_at, january_match, lock, person, record, record_january,
+  record_nested_splits, report, with_server,
 }
 
 with scenarios
@@ -42,6 +42,21 @@ test "a match that's a cent out, or counts an item twice, is refused and claims 
     expect is_refused(twice, 422, "listed_twice") and twice.text_at("field") == "invoices[2]"
     expect is_refused(ann.post("/matches", january_match.replace("I3", "F1")), 422, "unknown_entry")
     _ = add_match(january_match)
+  })
+}
+
+test "a match is refused for the first entry that's at fault, and a line of zero needs no items" {
+  with_server(() => {
+    _ = record_nested_splits()
+    _ = add_match(`{"line":"Z"}`)
+    for (body, status, code, field) in [
+      (`{"line":"L 1","invoices":["nope","a"]}`, 422, "unknown_entry", "invoices[0]"),
+      (`{"line":"L 1","invoices":["a","nope"]}`, 409, "matched", "invoices[0]"),
+      (`{"line":"L 1","invoices":["c","b"]}`, 409, "split", "invoices[1]"),
+      (`{"line":"M","invoices":["nope"]}`, 409, "matched", "line"),
+    ] {
+      expect is_refused_at(person("ann").post("/matches", body), status, code, field)
+    }
   })
 }
 
@@ -116,6 +131,18 @@ test "a reversal says who made it and when, and so does the match that it cancel
     expect february.text_at("reversals.0.at").starts_with("2027-03-03")
     expect february.text_at("reversals.0.reverses.by") == "ann"
     expect february.text_at("reversals.0.reverses.at").starts_with("2027-03-01")
+  })
+}
+
+test "a reversal needs a body, and its reason is at most 500 bytes" {
+  with_server(() => {
+    path = "/matches/{record_nested_splits()}/reversal"
+    lock("2026-10")
+    expect get(path).status() == 404
+    expect person("ann").post(path, "").status() == 400
+    for (size, status) in [(501, 400), (500, 201)] {
+      expect person("ann").post(path, "\{\"reason\":\"{"x".repeat(size)}\"}").status() == status
+    }
   })
 }
 

@@ -1,8 +1,8 @@
 import tasks
 import server/scenarios { day, move_clock, power_loss, start }
 import ./desk {
-  add_match, get, is_refused, january_match, lock, person, record, record_january, report, try_lock,
-  with_server,
+  add_match, get, is_refused, january_match, lock, person, record, record_january,
+  record_nested_splits, report, try_lock, with_server,
 }
 
 with scenarios
@@ -169,6 +169,19 @@ test "If-Match notices a change that leaves the report's totals and its size alo
     record("/lines", "L2", "2027-01-21", "40")
     expect is_refused(stale.post("/months/2027-01/lock", ""), 412, "report_changed")
     expect person("olga").get("/months").int_at("locked.size") == 0
+  })
+}
+
+test "If-Match is checked after a month's turn and takes a star, and a lock keeps the ETag" {
+  with_server(() => {
+    _ = record_nested_splits()
+    etag = report("2026-10").header("etag")
+    stale = person("olga").with_header("if-match", `"stale"`)
+    expect is_refused(stale.post("/months/2026-11/lock", ""), 409, "out_of_order")
+    expect stale.post("/months/2026-10/lock", "").status() == 412
+    star = person("olga").with_header("if-match", "*")
+    expect star.post("/months/2026-10/lock", "").status() == 201
+    expect report("2026-10").header("etag") == etag
   })
 }
 

@@ -1,8 +1,8 @@
 import tasks
 import server/scenarios
 import ./desk {
-  add_match, get, is_refused, lock, person, record, report, split, split_json, try_split,
-  with_server,
+  add_match, get, is_refused, is_refused_at, lock, person, record, record_nested_splits, report,
+  split, split_json, try_split, with_server,
 }
 
 with scenarios
@@ -33,6 +33,19 @@ test "a split that can't be right is refused, and changes nothing" {
 
     for path in ["P1", "P2", "INV-1/split"] { expect get("/invoices/{path}").status() == 404 }
     expect get("/invoices").body == before
+  })
+}
+
+test "a split is refused for the first part that's at fault, and for its id before its amount" {
+  with_server(() => {
+    _ = record_nested_splits()
+    for (first, second, status, code, field) in [
+      (("e", "0"), ("a", "5"), 422, "bad_part", "parts[0].amount"),
+      (("a", "0"), ("e", "5"), 409, "id_taken", "parts[0].id"),
+      (("e", "2"), ("e", "0"), 422, "listed_twice", "parts[1].id"),
+    ] {
+      expect is_refused_at(try_split("d", [first, second]), status, code, field)
+    }
   })
 }
 

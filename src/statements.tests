@@ -191,6 +191,47 @@ test "a total may be larger than an amount" {
   })
 }
 
+test "a statement has at most 100 columns" {
+  with_server(() => {
+    for (columns, status) in [(100, 200), (101, 400)] {
+      others = ",x".repeat(columns - 3)
+      expect upload("id,date,amount{others}\nA,2026-10-01,1{others}").status() == status
+    }
+  })
+}
+
+test "a statement is at most 8 MiB" {
+  with_server(() => {
+    file = "id,date,amount\nA,2026-10-01,1".pad_end(8 << 20)
+    expect upload(file).status() == 200 and upload("{file} ").status() == 413
+  })
+}
+
+test "an exponent's digits aren't places" {
+  with_server(() => {
+    expect upload_rows("A,2026-10-01,1.200e-1").status() == 400
+    expect upload_rows("A,2026-10-01,1.20e-1").status() == 200
+    expect get("/lines/A").json_at("amount") == "0.12"
+  })
+}
+
+test "a statement with several faults is refused for the first, and before its query is" {
+  with_server(() => {
+    repeated = "A,2026-10-01,1\nA,2026-10-01,1\nB,2026-10-01,1.200"
+    for query in ["", "?totl=2"] {
+      expect is_refused(upload_rows(repeated, query), 400, "id_repeated")
+    }
+
+    places = upload_rows("A,2026-10-01,1\nA,2026-10-01,1.200")
+    expect places.status() == 400 and places.text_at("field") == "amount"
+    expect places.contains("on line 3")
+    date = upload_rows("A,2026-13-01,1.200")
+    expect date.status() == 400 and date.text_at("field") == "date"
+    header = upload("id,date,\"me\nmo\"\nA,2026-10-01,1")
+    expect header.status() == 400 and header.contains("holds a line break")
+  })
+}
+
 // A statement's row, as the tests that draw their statements write it and read it back.
 data Row { id: Text, date: Text, amount: Text, description: Text }
 
