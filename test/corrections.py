@@ -2,25 +2,18 @@
 """Corrects entries on the built server: in an older version's books, at the limits and in a race."""
 import hashlib
 import json
-import os
-import tarfile
 from concurrent.futures import ThreadPoolExecutor
 
-from desk import call, compact, expect, start
+from desk import MAX_BODY, Server, call, compact, expect, get, read_everything, read_log, record, report
 
 # The last version without corrections saved these books, and gave a report with this hash. October
 # 2026 is locked. Its line L-1 is matched to P1, a part of November's INV-1, and F-1 is November's.
-OLD_BOOKS = os.path.join(os.path.dirname(os.path.abspath(__file__)), "books_before_corrections.tar.gz")
+OLD_BOOKS = "books_before_corrections.tar.gz"
 OLD_REPORT_HASH = "54ba17e379f8e6d214ec77778134ba166bf21e431710169cb3171208b2460235"
-MAX_BODY = 256 << 10
 
 
 def correct(status, path, **fields):
     return json.loads(expect(status, "PATCH", path, compact(fields)))
-
-
-def record(collection, id, amount):
-    expect(201, "POST", f"/{collection}", compact({"id": id, "date": "2026-11-04", "amount": amount}))
 
 
 def correct_old_books():
@@ -50,19 +43,11 @@ def race_to_correct_and_match(pool, id):
     requests = [("PATCH", f"/invoices/{id}", compact({"amount": 12}))] * 7
     requests.insert(3, ("POST", "/matches", compact({"line": id, "invoices": [id]})))
     statuses = sorted(pool.map(lambda request: call(*request)[0], requests))
-    amount = json.loads(expect(200, "GET", f"/invoices/{id}"))["amount"]
+    amount = get(f"/invoices/{id}")["amount"]
     assert (statuses, amount) in (([201] + [409] * 7, 10), ([200] * 7 + [422], 12))
 
 
-def read_everything():
-    reports = ["/months/2026-10/report", "/months/2026-11/report"]
-    return [expect(200, "GET", path) for path in reports + ["/lines", "/invoices?limit=1000", "/fees"]]
-
-
-with tarfile.open(OLD_BOOKS) as books:
-    books.extractall(os.environ.get("DATA", "data"))
-server = start()
-try:
+with Server(OLD_BOOKS) as server:
     correct_old_books()
     make_largest_correction()
     with ThreadPoolExecutor(8) as threads:
@@ -70,12 +55,7 @@ try:
             race_to_correct_and_match(threads, f"raced-{n}")
 
     before = read_everything()
-    server.kill()
-    server.wait()
-    server = start()
+    server.crash_and_restart()
     assert read_everything() == before
-    assert hashlib.sha256(before[0]).hexdigest() == OLD_REPORT_HASH
-    with open("server.log") as log:
-        assert "PATCH /fees/:id caller ann on F-1" in log.read(), "the log doesn't say who corrected it"
-finally:
-    server.kill()
+    assert hashlib.sha256(report("2026-10")).hexdigest() == OLD_REPORT_HASH
+    assert "PATCH /fees/:id caller ann on F-1" in read_log(), "the log doesn't say who corrected it"

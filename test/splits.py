@@ -1,15 +1,13 @@
 #!/usr/bin/env python3
 """Splits invoices on the built server: in an older version's books, deeply, widely and in a race."""
 import json
-import os
-import tarfile
 from concurrent.futures import ThreadPoolExecutor
 
-from desk import call, compact, expect, start
+from desk import Server, call, compact, expect, get, read_everything, record, report
 
 # The last version without splits saved these books, and gave this report. They have the line L-1
 # and the invoice INV-1, and October 2026 is locked.
-OLD_BOOKS = os.path.join(os.path.dirname(os.path.abspath(__file__)), "books_before_splits.tar.gz")
+OLD_BOOKS = "books_before_splits.tar.gz"
 OLD_REPORT = (
     b'{"month":"2026-10","totals":{"lines":500.00,"matched":0.00,"reversed":0.00,"unmatched_line'
     b's":500.00,"unmatched_invoices":1200.00,"unmatched_fees":0.00},"unmatched":{"lines":[{"id":'
@@ -18,15 +16,6 @@ OLD_REPORT = (
     b'fees":[]},"lines":[{"id":"L-1","date":"2026-10-15","month":"2026-10","amount":500.00,"desc'
     b'ription":""}],"matches":[],"reversals":[]}'
 )
-
-
-def get(path):
-    return json.loads(expect(200, "GET", path))
-
-
-def record(collection, id, amount, description=""):
-    entry = {"id": id, "date": "2026-11-04", "amount": amount, "description": description}
-    expect(201, "POST", f"/{collection}", compact(entry))
 
 
 def split(id, parts):
@@ -42,7 +31,7 @@ def split_in_old_books():
     assert json.loads(expect(201, *split("INV-1", [("P1", 500), ("P2", 700)])))["month"] == "2026-11"
     expect(201, *match("L-1", "P1"))
     assert get("/months/2026-11/report")["totals"]["unmatched_invoices"] == 700
-    assert expect(200, "GET", "/months/2026-10/report") == OLD_REPORT
+    assert report("2026-10") == OLD_REPORT
 
 
 def pay_in_a_thousand_installments():
@@ -60,7 +49,7 @@ def pay_in_a_thousand_installments():
 
 def add_largest_split():
     whole = "w" * 100
-    record("invoices", whole, 9_999_999_900, "x" * 500)
+    record("invoices", whole, 9_999_999_900, description="x" * 500)
     expect(201, *split(whole, [(f"{n:w>100}", 99_999_999) for n in range(100)]))
     assert get(f"/invoices/{whole}")["outstanding"] == 9_999_999_900
 
@@ -75,28 +64,12 @@ def race_to_split_and_match():
         assert sorted(pool.map(lambda request: call(*request)[0], requests)) == [201] + [409] * 15
 
 
-def read_everything():
-    bodies = [expect(200, "GET", f"/months/2026-{month}/report") for month in (10, 11, 12)]
-    cursor = ""
-    while cursor is not None:
-        bodies.append(expect(200, "GET", f"/invoices?limit=1000&from={cursor}"))
-        cursor = json.loads(bodies[-1])["next"]
-    return bodies
-
-
-with tarfile.open(OLD_BOOKS) as books:
-    books.extractall(os.environ.get("DATA", "data"))
-server = start()
-try:
+with Server(OLD_BOOKS) as server:
     split_in_old_books()
     pay_in_a_thousand_installments()
     add_largest_split()
     race_to_split_and_match()
 
     before = read_everything()
-    server.kill()
-    server.wait()
-    server = start()
-    assert read_everything() == before and before[0] == OLD_REPORT
-finally:
-    server.kill()
+    server.crash_and_restart()
+    assert read_everything() == before and report("2026-10") == OLD_REPORT

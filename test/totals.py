@@ -2,33 +2,30 @@
 """Checks totals and the log on the built server: in older books, at the limits and in a race."""
 import hashlib
 import json
-import os
 import re
-import tarfile
 from concurrent.futures import ThreadPoolExecutor
 
-from desk import compact, expect, start
+from desk import MAX_AMOUNT, MAX_LINES, MAX_STATEMENT, Server, compact, expect, read_log, record, report
 
 # The last version without matched_invoices saved these books, and gave October's locked report and
 # the list of lines with these hashes. L-1 and L-2 were imported with line breaks in their
 # descriptions. In November, L-3 is matched to an invoice of 200 less a fee of 5.
-OLD_BOOKS = os.path.join(os.path.dirname(os.path.abspath(__file__)), "books_before_totals.tar.gz")
+OLD_BOOKS = "books_before_totals.tar.gz"
 OLD_REPORT_HASH = "cd943f79072480ee711f42cc378c82e65214dd084bfefdea3fdc4b514501d4e8"
 OLD_LINES_HASH = "4a5712d6d644a752ba14aa0368b808f8e3ba4e0cae44da9fa8341a752b55f979"
-MAX_LINES, MAX_STATEMENT = 10_000, 8 << 20
 
 
 def read_old_books():
-    assert hashlib.sha256(expect(200, "GET", "/months/2026-10/report")).hexdigest() == OLD_REPORT_HASH
+    assert hashlib.sha256(report("2026-10")).hexdigest() == OLD_REPORT_HASH
     lines = expect(200, "GET", "/lines")
     assert hashlib.sha256(lines).hexdigest() == OLD_LINES_HASH
     assert json.loads(lines)["items"][0]["description"] == "Acme\nsecond line"
-    november = expect(200, "GET", "/months/2026-11/report")
+    november = report("2026-11")
     assert b'"matched":195.00,"matched_invoices":200.00,"matched_fees":5.00,' in november
 
 
 def import_largest_statement():
-    rows = (f"{n:0100},2026-12-01,{'x' * 500},{'y,' * 96}9999999999.99" for n in range(MAX_LINES))
+    rows = (f"{n:0100},2026-12-01,{'x' * 500},{'y,' * 96}{MAX_AMOUNT}" for n in range(MAX_LINES))
     file = ("id,date,description," + "other," * 96 + "amount\n" + "\n".join(rows)).ljust(MAX_STATEMENT)
     path = "/statements?total=99999999999900.00"
     refusal = expect(422, "POST", path, file.rstrip()[:-1])
@@ -37,7 +34,7 @@ def import_largest_statement():
 
 
 def race_to_correct(pool, id):
-    expect(201, "POST", "/lines", compact({"id": id, "date": "2026-11-04", "amount": 0}))
+    record("lines", id, 0)
     path = "/lines/" + id.replace(" ", "%20")
     list(pool.map(lambda n: expect(200, "PATCH", path, compact({"amount": n})), range(1, 201)))
     expect(204, "DELETE", path)
@@ -53,19 +50,12 @@ def check_log(log, id):
     assert log.count(f'line "{id}" dated 2026-11-04 for {amount} deleted by ann\n') == 1
 
 
-with tarfile.open(OLD_BOOKS) as books:
-    books.extractall(os.environ.get("DATA", "data"))
-server = start()
-try:
+with Server(OLD_BOOKS) as server:
     read_old_books()
     import_largest_statement()
     longest_id = "a " + "w" * 98
     with ThreadPoolExecutor(8) as threads:
         race_to_correct(threads, longest_id)
 
-    server.terminate()
-    assert server.wait(30) == 0
-    with open("server.log") as log:
-        check_log(log.read(), longest_id)
-finally:
-    server.kill()
+    server.stop()
+    check_log(read_log(), longest_id)

@@ -1,22 +1,20 @@
 #!/usr/bin/env python3
-"""Tries the built server on real sockets and files: a race, the largest requests, and a kill."""
+"""Takes the built server through one month: a race, the largest requests, and a kill."""
 import json
 import os
 from concurrent.futures import ThreadPoolExecutor
 
-from desk import OWNER, call, compact, expect, start
+from desk import (
+    DATA, MAX_AMOUNT, MAX_BODY, MAX_LINES, OWNER, Server, call, compact, expect, read_log, record, report,
+)
 
-MAX_LINES, MAX_BODY, MAX_AMOUNT = 10_000, 256 << 10, "9999999999.99"
-
-
-def record(collection, id, amount):
-    expect(201, "POST", f"/{collection}", compact({"id": id, "date": "2026-01-15", "amount": amount}))
+DATE = "2026-01-15"
 
 
 def race_for_one_invoice(pool):
-    record("invoices", "wanted", 5)
+    record("invoices", "wanted", 5, DATE)
     for n in range(32):
-        record("lines", f"racer-{n}", 5)
+        record("lines", f"racer-{n}", 5, DATE)
     claims = [compact({"line": f"racer-{n}", "invoices": ["wanted"]}) for n in range(32)]
     statuses = pool.map(lambda claim: call("POST", "/matches", claim)[0], claims)
     assert sorted(statuses) == [201] + [409] * 31
@@ -34,36 +32,28 @@ def import_largest_statement():
 
 def add_largest_match(pool):
     ids = [f"{n:020}" for n in range((MAX_BODY - 100) // 23)]
-    list(pool.map(lambda id: record("invoices", id, 1), ids))
-    record("lines", "payout", len(ids))
+    list(pool.map(lambda id: record("invoices", id, 1, DATE), ids))
+    record("lines", "payout", len(ids), DATE)
     return json.loads(expect(201, "POST", "/matches", compact({"line": "payout", "invoices": ids})))["id"]
 
 
 os.umask(0o022)
-server = start()
-try:
+with Server() as server:
     with ThreadPoolExecutor(32) as threads:
         race_for_one_invoice(threads)
         match_id = add_largest_match(threads)
     import_largest_statement()
 
-    reviewed = expect(200, "GET", "/months/2026-01/report")
+    reviewed = report("2026-01")
     assert b'"unmatched_lines":100000000000055.00' in reviewed
     expect(201, "POST", "/months/2026-01/lock", token=OWNER)
     expect(201, "POST", f"/matches/{match_id}/reversal", "{}")
 
-    server.kill()
-    server.wait()
-    server = start()
-    assert expect(200, "GET", "/months/2026-01/report") == reviewed
-    assert len(json.loads(expect(200, "GET", "/months/2026-02/report"))["reversals"]) == 1
+    server.crash_and_restart()
+    assert report("2026-01") == reviewed
+    assert len(json.loads(report("2026-02"))["reversals"]) == 1
 
-    server.terminate()
-    assert server.wait(30) == 0
-
-    saved = [os.path.join(folder, name) for folder, _, names in os.walk(os.environ.get("DATA", "data")) for name in names]
+    server.stop()
+    saved = [os.path.join(folder, name) for folder, _, names in os.walk(DATA) for name in names]
     assert saved and all(os.stat(path).st_mode & 0o077 == 0 for path in saved), "others can read the books"
-    with open("server.log") as log:
-        assert "0123456789abcdef" not in log.read(), "a token is in the log"
-finally:
-    server.kill()
+    assert "0123456789abcdef" not in read_log(), "a token is in the log"
