@@ -1,5 +1,5 @@
 // The stored data, and the rules that every change to it has to pass.
-part invariants
+part entry_rules, invariants
 
 import time { YearMonth }
 import server/saved_state { Tx }
@@ -116,18 +116,6 @@ fn State.is_joined_only_by_parts(self, before: State, match_id: Str, made: Match
   @entries.all_changes(before.entries, (key, _, now) => now?.match_id != match_id or keys.has(key))
 }
 
-fn is_corrected(was: Entry?, now: Entry?) -> Bool {
-  was is not none and now is not none and was?.details != now?.details
-}
-
-// Whether two versions of an entry differ in nothing but their amount and description.
-fn keeps_its_place(was: Entry?, now: Entry?) -> Bool {
-  was is some(old_entry)
-    and now is some(entry)
-    and entry.details.date == old_entry.details.date
-    and entry == Entry { ..old_entry, details: entry.details }
-}
-
 // The split that one version of an entry has, unless the other version has it too.
 fn split_only_in(entry: Entry?, other: Entry?) -> Split? {
   if entry?.split == other?.split { none } else { entry?.split }
@@ -157,35 +145,8 @@ pub State is saved_state.Stored {
     // A new table won't compile until it's listed here.
     State { entries, matches, reversals, locks, open_from } = after
 
-    corrects_one = entries.all_changes(before.entries, (key, was, now) => {
-      not is_corrected(was, now)
-        or (keeps_its_place(was, now)
-          and entries.all_changes(before.entries, (other, _, _) => other == key))
-    })
-
-    kept_corrects_one =
-      tx.keeps_rule("a correction changes only one entry's amount or description", corrects_one)
-    proved require kept_corrects_one
-
-    corrects_open = entries.all_changes(before.entries, (_, was, now) => {
-      not is_corrected(was, now) or (was is some(entry) and after.is_open(entry.month))
-    })
-
-    kept_corrects_open =
-      tx.keeps_rule("an entry in a closed month is never corrected", corrects_open)
-    proved require kept_corrects_open
-
-    // A match or a split is only added up when it's made, so this is what keeps it right.
-    amounts_fixed = entries.all_changes(before.entries, (_, was, now) => {
-      was is not some(entry)
-        or now is none
-        or now?.details.amount == entry.details.amount
-        or (entry.match_id is none and entry.split is none and entry.part_of is none)
-    })
-
-    kept_amounts_fixed =
-      tx.keeps_rule("an entry that's matched, split or a part keeps its amount", amounts_fixed)
-    proved require kept_amounts_fixed
+    keep_correction_rules(before, after, edit tx)
+    keep_entry_rules(before, after, edit tx)
 
     balances = matches.all_changes(before.matches, (_, _, now) => {
       now is not some(made) or matching.is_balanced(made.parts)
@@ -287,17 +248,6 @@ pub State is saved_state.Stored {
     kept_locks_fixed = tx.keeps_rule("a lock and its report are forever", locks_fixed)
     proved require kept_locks_fixed
 
-    // An entry in a locked month may still join or leave a match, or be split, in a later month.
-    entries_fixed = entries.all_changes(before.entries, (_, was, now) => match (was, now) {
-      (some(old_entry), some(entry)) => old_entry.month == entry.month
-      (some(entry), none) | (none, some(entry)) => after.is_open(entry.month)
-      (none, none) => true
-    })
-
-    kept_entries_fixed =
-      tx.keeps_rule("no entry is added to a locked month, or taken from it", entries_fixed)
-    proved require kept_entries_fixed
-
     matches_fixed = matches.all_old_rows(before.matches, made => after.is_open(made.month))
       and matches.all_new_values(before.matches, made => made.month, month => after.is_open(month))
     kept_matches_fixed = tx.keeps_rule("a locked month's matches never change", matches_fixed)
@@ -316,19 +266,6 @@ pub State is saved_state.Stored {
       reverses_later,
     )
     proved require kept_reverses_later
-
-    // The next four rules leave just one month for each thing to be booked in. A part has its
-    // split's.
-    entries_booked = entries.all_changes(before.entries, (_, was, now) => {
-      was is not none
-        or now is not some(entry)
-        or entry.part_of is not none
-        or entry.month == after.booking_month(entry.details.date.year_month())
-    })
-
-    kept_entries_booked =
-      tx.keeps_rule("an entry is booked in the first open month from its date", entries_booked)
-    proved require kept_entries_booked
 
     matches_booked = matches.all_changes(before.matches, (_, _, now) => {
       now is not some(made) or made.parts.all(part => {

@@ -381,6 +381,13 @@ test "a split is undone whole, and only in an open month" {
 
   var locked = with_split()
   locked.force_lock(february)
+  expect broken_by(state => state.force_undo(), from: copy locked).contains("no entry")
+
+  // With its parts out of the locked month, it's still refused for the split's own month.
+  for id in ["a", "b"] {
+    locked.change_invoice(id, part => { part.month = march })
+  }
+
   expect broken_by(state => state.force_undo(), from: locked).contains("a split ends only")
 }
 
