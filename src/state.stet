@@ -1,5 +1,5 @@
 // The stored data, and the rules that every change to it has to pass.
-part entry_rules, invariants
+part entry_rules, invariants, match_rules
 
 import time { YearMonth }
 import server/saved_state { Tx }
@@ -99,23 +99,6 @@ pub fn has_ended(month: YearMonth, now: Moment) -> Bool {
   month < time.date(now).year_month()
 }
 
-// Whether the part's entry has that amount, and names that match as its own.
-fn State.holds(self, match_id: Str, part: Part) -> Bool {
-  @entries.get(part.key()) is some(entry)
-    and entry.match_id == match_id
-    and entry.details.amount == part.amount
-}
-
-fn State.has_freed(self, match_id: Str, ended: Match) -> Bool {
-  ended.parts.all(part => @entries.get(part.key())?.match_id != match_id)
-}
-
-// The set keeps this from taking quadratic time on a match with thousands of parts.
-fn State.is_joined_only_by_parts(self, before: State, match_id: Str, made: Match) -> Bool {
-  keys = matching.keys(made.parts)
-  @entries.all_changes(before.entries, (key, _, now) => now?.match_id != match_id or keys.has(key))
-}
-
 // The split that one version of an entry has, unless the other version has it too.
 fn split_only_in(entry: Entry?, other: Entry?) -> Split? {
   if entry?.split == other?.split { none } else { entry?.split }
@@ -147,50 +130,8 @@ pub State is saved_state.Stored {
 
     keep_correction_rules(before, after, edit tx)
     keep_entry_rules(before, after, edit tx)
-
-    balances = matches.all_changes(before.matches, (_, _, now) => {
-      now is not some(made) or matching.is_balanced(made.parts)
-    })
-
-    kept_balances = tx.keeps_rule("a match nets to its line", balances)
-    proved require kept_balances
-
-    well_formed = matches.all_changes(before.matches, (_, _, now) => {
-      now is not some(made) or matching.is_well_formed(made.parts)
-    })
-
-    kept_well_formed = tx.keeps_rule("a match has one line, and counts nothing twice", well_formed)
-    proved require kept_well_formed
-
-    // An entry names one match at most, so these two rules keep it out of a second live one.
-    takes_parts = matches.all_changes(before.matches, (id, _, now) => {
-      now is not some(made) or made.parts.all(part => after.holds(id, part))
-    })
-
-    kept_takes_parts = tx.keeps_rule("a new match holds each of its parts", takes_parts)
-    proved require kept_takes_parts
-
-    parts_stay = entries.all_changes(before.entries, (_, was, now) => {
-      was?.match_id is not some(id) or now?.match_id == id or not after.is_live(id)
-    })
-
-    kept_parts_stay = tx.keeps_rule("nothing is taken from a live match", parts_stay)
-    proved require kept_parts_stay
-
-    // An entry that named any other match would be in no unmatched list, and could never be
-    // matched.
-    joins_new_match = entries.all_changes(before.entries, (_, was, now) => {
-      now?.match_id is not some(id)
-        or was?.match_id == id
-        or (matches.has(id) and not before.matches.has(id))
-    })
-      and matches.all_changes(before.matches, (id, _, now) => {
-        now is not some(made) or after.is_joined_only_by_parts(before, id, made)
-      })
-
-    kept_joins_new_match =
-      tx.keeps_rule("an entry only joins a new match that lists it", joins_new_match)
-    proved require kept_joins_new_match
+    keep_reversal_rules(before, after, edit tx)
+    keep_match_rules(before, after, edit tx)
 
     adds_up = entries.all_changes(before.entries, (key, was, now) => {
       split_only_in(now, was) is not some(split)
@@ -248,37 +189,6 @@ pub State is saved_state.Stored {
     kept_locks_fixed = tx.keeps_rule("a lock and its report are forever", locks_fixed)
     proved require kept_locks_fixed
 
-    matches_fixed = matches.all_old_rows(before.matches, made => after.is_open(made.month))
-      and matches.all_new_values(before.matches, made => made.month, month => after.is_open(month))
-    kept_matches_fixed = tx.keeps_rule("a locked month's matches never change", matches_fixed)
-    proved require kept_matches_fixed
-
-    reverses_later = reversals.all_changes(before.reversals, (id, was, now) => {
-      was is none
-        and now is some(reversal)
-        and after.is_open(reversal.month)
-        and matches.get(id) is some(original)
-        and not after.is_open(original.month)
-    })
-
-    kept_reverses_later = tx.keeps_rule(
-      "a reversal is final, and cancels a locked match in an open month",
-      reverses_later,
-    )
-    proved require kept_reverses_later
-
-    matches_booked = matches.all_changes(before.matches, (_, _, now) => {
-      now is not some(made) or made.parts.all(part => {
-        part.kind is not :line
-          or (entries.get(part.key()) is some(line)
-            and made.month == after.booking_month(line.month))
-      })
-    })
-
-    kept_matches_booked =
-      tx.keeps_rule("a match is booked in the first open month from its line's", matches_booked)
-    proved require kept_matches_booked
-
     splits_booked = entries.all_changes(before.entries, (_, was, now) => {
       split_only_in(now, was) is not some(split)
         or (was is some(whole) and split.month == after.booking_month(whole.month))
@@ -287,26 +197,6 @@ pub State is saved_state.Stored {
     kept_splits_booked =
       tx.keeps_rule("a split is booked in the first open month from its invoice's", splits_booked)
     proved require kept_splits_booked
-
-    reversals_booked = reversals.all_new_values(
-      before.reversals,
-      reversal => reversal.month,
-      month => month == open_from,
-    )
-    kept_reversals_booked =
-      tx.keeps_rule("a reversal is booked in the earliest open month", reversals_booked)
-    proved require kept_reversals_booked
-
-    frees_parts = reversals.all_changes(before.reversals, (id, _, _) => {
-      matches.get(id) is some(original) and after.has_freed(id, original)
-    })
-      and matches.all_changes(before.matches, (id, was, _) => {
-        was is not some(undone) or after.has_freed(id, undone)
-      })
-
-    kept_frees_parts =
-      tx.keeps_rule("a match that's reversed or undone frees its parts", frees_parts)
-    proved require kept_frees_parts
 
     by_owner = tx.role >= access.owner_role
       or (open_from == before.open_from and locks.all_changes(before.locks, (_, _, _) => false))
