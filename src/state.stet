@@ -1,4 +1,5 @@
-// The stored data, and the rules that every change to it has to pass.
+// The stored data, and the rules that every change to it has to pass. Each subject's rules are in
+// one of the files below, and `State.rules` runs them all.
 part entry_rules, invariants, lock_rules, match_rules, split_rules
 
 import time { YearMonth }
@@ -99,8 +100,6 @@ pub fn has_ended(month: YearMonth, now: Moment) -> Bool {
   month < time.date(now).year_month()
 }
 
-fn is_signed(tx: Tx, by: Str, at: Moment) -> Bool { by == tx.user_id and at == tx.now }
-
 pub State is saved_state.Stored {
   // This is here, and not in the routes, so that no new route can leave it out.
   fn add_to_change(before: State, edit after: State, edit tx: Tx) {
@@ -108,38 +107,20 @@ pub State is saved_state.Stored {
   }
 
   fn rules(before: State, after: State, edit tx: Tx) {
-    // A new table won't compile until it's listed here.
-    State { entries, matches, reversals, locks, open_from: _ } = after
+    // A new table won't compile until it's listed here, as a reminder to give it rules.
+    State { entries: _, matches: _, reversals: _, locks: _, open_from: _ } = after
 
+    // A change that breaks several rules is refused in the name of the first.
     keep_correction_rules(before, after, edit tx)
     keep_entry_rules(before, after, edit tx)
     keep_reversal_rules(before, after, edit tx)
     keep_match_rules(before, after, edit tx)
     keep_split_rules(before, after, edit tx)
     keep_lock_rules(before, after, edit tx)
+    keep_signing_rule(before, after, edit tx)
 
-    signed = matches.all_changes(
-      before.matches,
-      (_, _, now) => now is not some(made) or is_signed(tx, made.by, made.at),
-    )
-      and reversals.all_changes(
-        before.reversals,
-        (_, _, now) => now is not some(reversal) or is_signed(tx, reversal.by, reversal.at),
-      )
-      and locks.all_changes(
-        before.locks,
-        (_, _, now) => now is not some(lock) or is_signed(tx, lock.by, lock.at),
-      )
-    kept_signed = tx.keeps_rule("a match, a reversal or a lock says who made it, and when", signed)
-    proved require kept_signed
-
-    splits_signed = entries.all_changes(before.entries, (_, was, now) => {
-      split_only_in(now, was) is not some(split) or is_signed(tx, split.by, split.at)
-    })
-
-    kept_splits_signed = tx.keeps_rule("a split says who made it, and when", splits_signed)
-    proved require kept_splits_signed
-
+    // Every change keeps the invariants. These lines have to stay in this function: it's only
+    // because it has a `proved require` of its own that those above are proved for each route.
     if not tx.skips_proof {
       proved require if before.is_valid() { after.is_valid() }
       proved require if before.is_sound() { after.has_no_strays() }
@@ -154,3 +135,24 @@ pub State is saved_state.Stored {
     }
   }
 }
+
+fn keep_signing_rule(before: State, after: State, edit tx: Tx) {
+  signed = after.matches.all_changes(before.matches, (_, _, now) => {
+    now is not some(made) or is_signed(tx, made.by, made.at)
+  })
+    and after.reversals.all_changes(before.reversals, (_, _, now) => {
+      now is not some(reversal) or is_signed(tx, reversal.by, reversal.at)
+    })
+    and after.entries.all_changes(before.entries, (_, was, now) => {
+      split_only_in(now, was) is not some(split) or is_signed(tx, split.by, split.at)
+    })
+    and after.locks.all_changes(before.locks, (_, _, now) => {
+      now is not some(lock) or is_signed(tx, lock.by, lock.at)
+    })
+
+  kept_signed =
+    tx.keeps_rule("a match, a reversal, a split or a lock says who made it, and when", signed)
+  proved require kept_signed
+}
+
+fn is_signed(tx: Tx, by: Str, at: Moment) -> Bool { by == tx.user_id and at == tx.now }

@@ -401,7 +401,7 @@ test "a split is booked in just one month, and signed by whoever made it" {
     state.change_invoice("free", whole => {
       whole.split = whole.split.map(split => Split { ..split, by, at })
     })
-  }).contains("a split says who")
+  }).contains("who made it")
 }
 
 fn State.force_description(edit self, id: Str) {
