@@ -1,5 +1,5 @@
 // These tests break each rule in `State.rules` on purpose. The routes never do, so nothing else
-// would notice if a rule were weakened or removed.
+// would notice if a rule were weakened or removed. They're grouped by subject, in the rules' order.
 import ./books { Pick }
 import ./entry { Amount }
 
@@ -75,205 +75,6 @@ fn State.force_lock(edit self, month: YearMonth) {
   @open_from = month.plus_months(1) else panic("it's 2027")
 }
 
-test "a match has to net to its line, at its entries' own amounts" {
-  expect broken_by(state => state.force_match(["free"])) == ""
-  expect broken_by(state => state.force_match([])).contains("nets to its line")
-  expect broken_by(state => state.force_match(["free", "free"], amount: 20))
-    .contains("nothing twice")
-  expect broken_by(state => state.force_match([], amount: 0)).contains("holds each of its parts")
-  expect broken_by(state => {
-    _ = state.entries.update(Kind.invoice.key("feb"), entry => { entry.details.amount = 11 })
-  }).contains("keeps its amount")
-}
-
-test "nothing is in two live matches" {
-  expect broken_by(state => state.force_match(["feb"])).contains("taken from a live match")
-  expect broken_by(state => state.entries.remove(Kind.invoice.key("feb")))
-    .contains("taken from a live match")
-  expect broken_by(state => {
-    state.force_match(["feb"])
-    state.set_holder(:invoice, "feb", "feb")
-  }).contains("holds each of its parts")
-}
-
-test "a locked month doesn't change" {
-  expect broken_by(state => {
-    _ = state.locks.update(january, lock => { lock.report += " " })
-  }).contains("forever")
-
-  expect broken_by(state => state.locks.remove(january)).contains("forever")
-  expect broken_by(state => { state.open_from = january }).contains("forever")
-  expect broken_by(state => state.entries.remove(Kind.fee.key("jan"))).contains("no entry")
-  late = Entry { details: details(january, 1), month: january }
-  expect broken_by(state => state.entries.insert(Kind.fee.key("late"), late)).contains("no entry")
-  expect broken_by(state => {
-    _ = state.entries.update(Kind.fee.key("jan"), entry => { entry.month = february })
-  }).contains("no entry")
-
-  expect broken_by(state => state.force_match(["free"], month: january)).contains("never change")
-  expect broken_by(state => state.matches.remove("jan")).contains("never change")
-}
-
-test "a reversal is of a locked match, in an open month, and frees its parts" {
-  expect broken_by(state => state.force_reversal("jan", february)) == ""
-  expect broken_by(state => state.force_reversal("jan", january)).contains("a reversal is final")
-  expect broken_by(state => state.force_reversal("feb", march)).contains("a reversal is final")
-  expect broken_by(state => state.matches.remove("feb")).contains("frees its parts")
-  expect broken_by(state => {
-    state.force_reversal("jan", february)
-    state.set_holder(:invoice, "jan", "jan")
-  }).contains("frees its parts")
-}
-
-test "a reversal can't be removed" {
-  var before = sample(), tx = tx_with(access.owner_role)
-  before.force_reversal("jan", february)
-  var after = copy before
-  after.reversals.remove("jan")
-  saved_state.run_rules(before, after, edit tx)
-  expect tx.broken_rule is not none
-}
-
-test "only an owner locks, and only a month that has ended" {
-  expect broken_by(state => state.force_lock(february)) == ""
-  expect broken_by(state => state.force_lock(february), access.bookkeeper_role).contains("an owner")
-  expect broken_by(state => { state.open_from = march }, access.bookkeeper_role)
-    .contains("an owner")
-  expect broken_by(state => state.force_lock(march)).contains("has ended")
-}
-
-test "a month is closed only by its own lock, in its turn" {
-  expect broken_by(state => { state.open_from = march }).contains("only a lock closes")
-  expect broken_by(state => {
-    state.force_lock(february)
-    state.open_from = YearMonth { year: 2027, month: 4 }
-  }).contains("no later one")
-
-  december = YearMonth { year: 2026, month: 12 }
-  expect broken_by(state => state.force_lock(january), from: before_first_lock()) == ""
-  expect broken_by(state => state.force_lock(each(december, february)), from: before_first_lock())
-    .contains("in turn")
-  expect broken_by(state => state.force_lock(december)).contains("forever")
-  expect broken_by(state => state.force_lock(january), from: State {}).contains("in turn")
-}
-
-test "a lock can't be saved with no report, or with another month's" {
-  report =
-    each("", "\{}", reports.text(sample(), january) else "", reports.text(sample(), march) else "")
-  expect broken_by(state => {
-    state.force_lock(february)
-    _ = state.locks.update(february, lock => { lock.report = report })
-  }).contains("headed by its month")
-}
-
-test "nothing is booked in some other open month" {
-  for (dated, booked, is_right) in [
-    (january, february, true),
-    (january, march, false),
-    (march, march, true),
-    (march, february, false),
-  ] {
-    entry = Entry { details: details(dated, 1), month: booked }
-    broken = broken_by(state => state.entries.insert(Kind.fee.key("new"), entry))
-    expect if is_right { broken == "" } else { broken.contains("an entry is booked") }
-  }
-
-  expect broken_by(state => state.force_match(["free"], month: march)).contains("a match is booked")
-  expect broken_by(state => state.force_reversal("jan", march)).contains("a reversal is booked")
-
-  // This line is in March, so its match can't be in February.
-  var later = sample()
-  later.entries.put(Kind.line.key("free"), Entry { details: details(march, 10), month: march })
-  expect broken_by(state => state.force_match(["free"]), from: later).contains("a match is booked")
-}
-
-test "nobody signs for someone else, or for another time" {
-  (by, at) = each(("someone else", now()), ("someone", now() - 1ms))
-  expect broken_by(state => {
-    state.force_match(["free"])
-    _ = state.matches.update("new", made => { made = Match { ..made, by, at } })
-  }).contains("who made it")
-
-  expect broken_by(state => {
-    state.force_reversal("jan", february)
-    _ = state.reversals.update("jan", reversal => { reversal = Reversal { ..reversal, by, at } })
-  }).contains("who made it")
-
-  expect broken_by(state => {
-    state.force_lock(february)
-    _ = state.locks.update(february, lock => { lock = Lock { ..lock, by, at } })
-  }).contains("who made it")
-}
-
-test "an entry can't name a match that's missing, reversed or not its own" {
-  expect broken_by(state => state.set_holder(:invoice, "free", each("missing", "jan", "feb")))
-    .contains("only joins")
-  stray = Entry { details: details(february, 1), month: february, match_id: "missing" }
-  expect broken_by(state => state.entries.insert(Kind.fee.key("new"), stray)).contains("only joins")
-  expect broken_by(state => {
-    state.force_match(["free"])
-    state.set_holder(:fee, "jan", "new")
-  }).contains("only joins")
-
-  var reversed = sample()
-  reversed.force_reversal("jan", february)
-  expect broken_by(state => state.set_holder(:invoice, "jan", "jan"), from: reversed)
-    .contains("only joins")
-}
-
-test "a match has exactly one line" {
-  line = Part { kind: :line, id: "free", amount: 0 }
-  parts: List<Part> = each([], [line, Part { ..line, id: "feb" }])
-  made = Match { parts, month: february, by: "someone", at: now() }
-  expect broken_by(state => state.matches.insert("new", made)).contains("has one line")
-}
-
-test "a locked entry keeps its details, and an entry stays in its live match" {
-  locked = details(january, 10)
-  for (edited, rule) in [
-    (Details { ..locked, date: january.last_day() }, "amount or description"),
-    (Details { ..locked, description: "edited" }, "never corrected"),
-    (Details { ..locked, amount: 11 }, "never corrected"),
-  ] {
-    expect broken_by(state => {
-      _ = state.entries.update(Kind.fee.key("jan"), entry => { entry.details = edited })
-    }).contains(rule)
-  }
-
-  expect broken_by(
-    state => state.set_holder(each(Kind.line, Kind.invoice), each("jan", "feb"), none)
-  ).contains("taken from a live match")
-}
-
-test "a reversal can't be edited, or be of a match that doesn't exist" {
-  var reversed = sample()
-  reversed.force_reversal("jan", february)
-  expect broken_by(state => {
-    _ = state.reversals.update("jan", reversal => { reversal.reason = "edited" })
-  }, from: reversed).contains("a reversal is final")
-
-  expect broken_by(state => state.force_reversal("free", february)).contains("a reversal is final")
-}
-
-test "a lock can't change its own month on the way, or leave it open" {
-  expect broken_by(state => {
-    state.force_lock(february)
-    state.entries.remove(Kind.invoice.key("free"))
-  }).contains("no entry")
-
-  expect broken_by(state => {
-    books.undo_match(edit state, "feb") catch _ { panic("February is open") }
-    state.force_lock(february)
-  }).contains("never change")
-
-  for (role, rule) in [(access.owner_role, "has ended"), (access.bookkeeper_role, "an owner")] {
-    expect broken_by(state => {
-      state.force_lock(february)
-      state.open_from = february
-    }, role).contains(rule)
-  }
-}
-
 // Saves a split into the parts "a" and "b", with no checks.
 fn State.force_split(
   edit self,
@@ -299,6 +100,14 @@ fn State.force_undo(edit self) {
   @change_invoice("free", whole => { whole.split = none })
 }
 
+fn State.force_description(edit self, id: Str) {
+  @change_invoice(id, entry => { entry.details.description = "edited" })
+}
+
+fn State.force_amount(edit self, id: Str) {
+  @change_invoice(id, entry => { entry.details.amount = 11 })
+}
+
 fn State.change_invoice(edit self, id: Str, change: fn(edit Entry)) {
   expect @entries.update(Kind.invoice.key(id), entry => change(edit entry))
 }
@@ -311,11 +120,182 @@ fn with_split() -> State {
   state
 }
 
+fn with_reversal() -> State {
+  var state = sample()
+  state.force_reversal("jan", february)
+  state
+}
+
+// Corrections
+
+test "a correction changes one entry, and only its amount or description" {
+  expect broken_by(state => state.force_amount("free")) == ""
+  for change in 0..5 {
+    expect broken_by(state => {
+      state.force_description("feb")
+      match change {
+        0 => state.change_invoice("feb", entry => { entry.details.date = february.last_day() })
+        1 => state.change_invoice("feb", entry => { entry.month = march })
+        2 => state.set_holder(:invoice, "feb", none)
+        3 => state.force_description("free")
+        else => state.entries.remove(free_invoice())
+      }
+    }).contains("only one entry's amount or description")
+  }
+}
+
+test "a locked entry keeps its details" {
+  locked = details(january, 10)
+  for (edited, rule) in [
+    (Details { ..locked, date: january.last_day() }, "amount or description"),
+    (Details { ..locked, description: "edited" }, "never corrected"),
+    (Details { ..locked, amount: 11 }, "never corrected"),
+  ] {
+    expect broken_by(state => {
+      _ = state.entries.update(Kind.fee.key("jan"), entry => { entry.details = edited })
+    }).contains(rule)
+  }
+}
+
+test "a lock can't correct an entry on the way" {
+  expect broken_by(state => {
+    state.force_lock(february)
+    state.force_amount("free")
+  }).contains("never corrected")
+}
+
+test "an entry that's matched, split or a part may get a new description, but not a new amount" {
+  id = each("feb", "free", "a")
+  expect broken_by(state => state.force_description(id), from: with_split()) == ""
+  expect broken_by(state => state.force_amount(id), from: with_split()).contains("keeps its amount")
+  expect broken_by(state => state.force_amount("feb")).contains("keeps its amount")
+}
+
+// Entries
+
+test "no entry is added to a locked month, or taken from it" {
+  expect broken_by(state => state.entries.remove(Kind.fee.key("jan"))).contains("no entry")
+  late = Entry { details: details(january, 1), month: january }
+  expect broken_by(state => state.entries.insert(Kind.fee.key("late"), late)).contains("no entry")
+  expect broken_by(state => {
+    _ = state.entries.update(Kind.fee.key("jan"), entry => { entry.month = february })
+  }).contains("no entry")
+}
+
+test "an entry isn't booked in some other open month" {
+  for (dated, booked, is_right) in [
+    (january, february, true),
+    (january, march, false),
+    (march, march, true),
+    (march, february, false),
+  ] {
+    entry = Entry { details: details(dated, 1), month: booked }
+    broken = broken_by(state => state.entries.insert(Kind.fee.key("new"), entry))
+    expect if is_right { broken == "" } else { broken.contains("an entry is booked") }
+  }
+}
+
+// Reversals
+
+test "a reversal is of a locked match that exists, and is in the earliest open month" {
+  expect broken_by(state => state.force_reversal("jan", february)) == ""
+  expect broken_by(state => state.force_reversal("jan", january)).contains("a reversal is final")
+  expect broken_by(state => state.force_reversal("feb", march)).contains("a reversal is final")
+  expect broken_by(state => state.force_reversal("free", february)).contains("a reversal is final")
+  expect broken_by(state => state.force_reversal("jan", march)).contains("a reversal is booked")
+}
+
+test "a reversal can't be edited or removed" {
+  expect broken_by(state => {
+    _ = state.reversals.update("jan", reversal => { reversal.reason = "edited" })
+  }, from: with_reversal()).contains("a reversal is final")
+
+  expect broken_by(state => state.reversals.remove("jan"), from: with_reversal())
+    .contains("a reversal is final")
+}
+
+// Matches
+
+test "a match has to net to its line, at its entries' own amounts" {
+  expect broken_by(state => state.force_match(["free"])) == ""
+  expect broken_by(state => state.force_match([])).contains("nets to its line")
+  expect broken_by(state => state.force_match(["free", "free"], amount: 20))
+    .contains("nothing twice")
+  expect broken_by(state => state.force_match([], amount: 0)).contains("holds each of its parts")
+}
+
+test "a match has exactly one line" {
+  line = Part { kind: :line, id: "free", amount: 0 }
+  parts: List<Part> = each([], [line, Part { ..line, id: "feb" }])
+  made = Match { parts, month: february, by: "someone", at: now() }
+  expect broken_by(state => state.matches.insert("new", made)).contains("has one line")
+}
+
+test "nothing is in two live matches" {
+  expect broken_by(state => state.force_match(["feb"])).contains("taken from a live match")
+  expect broken_by(state => state.entries.remove(Kind.invoice.key("feb")))
+    .contains("taken from a live match")
+  expect broken_by(state => {
+    state.force_match(["feb"])
+    state.set_holder(:invoice, "feb", "feb")
+  }).contains("holds each of its parts")
+}
+
+test "an entry stays in its live match" {
+  expect broken_by(
+    state => state.set_holder(each(Kind.line, Kind.invoice), each("jan", "feb"), none)
+  ).contains("taken from a live match")
+}
+
+test "an entry can't name a match that's missing, reversed or not its own" {
+  expect broken_by(state => state.set_holder(:invoice, "free", each("missing", "jan", "feb")))
+    .contains("only joins")
+  stray = Entry { details: details(february, 1), month: february, match_id: "missing" }
+  expect broken_by(state => state.entries.insert(Kind.fee.key("new"), stray)).contains("only joins")
+  expect broken_by(state => {
+    state.force_match(["free"])
+    state.set_holder(:fee, "jan", "new")
+  }).contains("only joins")
+
+  expect broken_by(state => state.set_holder(:invoice, "jan", "jan"), from: with_reversal())
+    .contains("only joins")
+}
+
+test "a locked month's matches don't change" {
+  expect broken_by(state => state.force_match(["free"], month: january)).contains("never change")
+  expect broken_by(state => state.matches.remove("jan")).contains("never change")
+}
+
+test "a match isn't booked in some other open month" {
+  expect broken_by(state => state.force_match(["free"], month: march)).contains("a match is booked")
+
+  // This line is in March, so its match can't be in February.
+  var later = sample()
+  later.entries.put(Kind.line.key("free"), Entry { details: details(march, 10), month: march })
+  expect broken_by(state => state.force_match(["free"]), from: later).contains("a match is booked")
+}
+
+test "a match that's undone or reversed frees its parts" {
+  expect broken_by(state => state.matches.remove("feb")).contains("frees its parts")
+  expect broken_by(state => {
+    state.force_reversal("jan", february)
+    state.set_holder(:invoice, "jan", "jan")
+  }).contains("frees its parts")
+}
+
+// Splits
+
 test "a split is of an invoice, and makes and loses no money" {
   expect broken_by(state => state.force_split(free_invoice())) == ""
   amounts: [Amount; 2] = each([4, 6.01], [4, 5.99], [0, 10], [-1, 11])
   expect broken_by(state => state.force_split(free_invoice(), amounts)).contains("add up")
   expect broken_by(state => state.force_split(Kind.fee.key("jan"))).contains("of an invoice")
+}
+
+test "an invoice isn't both split and matched, whichever came first" {
+  expect broken_by(state => state.force_split(Kind.invoice.key("feb"))).contains("in no live match")
+  expect broken_by(state => state.force_match(["free"]), from: with_split())
+    .contains("in no live match")
 }
 
 test "a split's parts are new, and are just as it says" {
@@ -342,32 +322,6 @@ test "a split's parts are new, and are just as it says" {
     .contains("makes each of its parts")
 }
 
-test "an invoice isn't both split and matched, whichever came first" {
-  expect broken_by(state => state.force_split(Kind.invoice.key("feb"))).contains("in no live match")
-  expect broken_by(state => state.force_match(["free"]), from: with_split())
-    .contains("in no live match")
-}
-
-test "a part isn't added, removed or moved by itself" {
-  stray = Entry { details: details(february, 1), month: february, part_of: each("free", "missing") }
-  for from in [sample(), with_split()] {
-    expect broken_by(state => state.entries.insert(Kind.invoice.key("c"), stray), from: copy from)
-      .contains("only with its split")
-  }
-
-  expect broken_by(state => {
-    state.force_split(free_invoice())
-    state.entries.insert(Kind.invoice.key("c"), stray)
-  }).contains("only with its split")
-
-  expect broken_by(state => state.entries.remove(Kind.invoice.key("a")), from: with_split())
-    .contains("only with its split")
-  expect broken_by(
-    state => state.change_invoice("a", part => { part.part_of = none }),
-    from: with_split(),
-  ).contains("only with its split")
-}
-
 test "a split is undone whole, and only in an open month" {
   expect broken_by(state => state.force_undo(), from: with_split()) == ""
   expect broken_by(
@@ -391,52 +345,117 @@ test "a split is undone whole, and only in an open month" {
   expect broken_by(state => state.force_undo(), from: locked).contains("a split ends only")
 }
 
-test "a split is booked in just one month, and signed by whoever made it" {
+test "a part isn't added, removed or moved by itself" {
+  stray = Entry { details: details(february, 1), month: february, part_of: each("free", "missing") }
+  for from in [sample(), with_split()] {
+    expect broken_by(state => state.entries.insert(Kind.invoice.key("c"), stray), from: copy from)
+      .contains("only with its split")
+  }
+
+  expect broken_by(state => {
+    state.force_split(free_invoice())
+    state.entries.insert(Kind.invoice.key("c"), stray)
+  }).contains("only with its split")
+
+  expect broken_by(state => state.entries.remove(Kind.invoice.key("a")), from: with_split())
+    .contains("only with its split")
+  expect broken_by(
+    state => state.change_invoice("a", part => { part.part_of = none }),
+    from: with_split(),
+  ).contains("only with its split")
+}
+
+test "a split is booked in just one month" {
   expect broken_by(state => state.force_split(free_invoice(), month: march))
     .contains("a split is booked")
   expect broken_by(state => state.force_split(free_invoice(), month: january)).contains("no entry")
+}
+
+// Locks
+
+test "a lock is never changed or removed, and its month never reopens" {
+  expect broken_by(state => {
+    _ = state.locks.update(january, lock => { lock.report += " " })
+  }).contains("forever")
+
+  expect broken_by(state => state.locks.remove(january)).contains("forever")
+  expect broken_by(state => { state.open_from = january }).contains("forever")
+}
+
+test "only an owner locks, and only a month that has ended" {
+  expect broken_by(state => state.force_lock(february)) == ""
+  expect broken_by(state => state.force_lock(february), access.bookkeeper_role).contains("an owner")
+  expect broken_by(state => { state.open_from = march }, access.bookkeeper_role)
+    .contains("an owner")
+  expect broken_by(state => state.force_lock(march)).contains("has ended")
+}
+
+test "a month is closed only by its own lock, in its turn" {
+  expect broken_by(state => { state.open_from = march }).contains("only a lock closes")
+  expect broken_by(state => {
+    state.force_lock(february)
+    state.open_from = YearMonth { year: 2027, month: 4 }
+  }).contains("no later one")
+
+  december = YearMonth { year: 2026, month: 12 }
+  expect broken_by(state => state.force_lock(january), from: before_first_lock()) == ""
+  expect broken_by(state => state.force_lock(each(december, february)), from: before_first_lock())
+    .contains("in turn")
+  expect broken_by(state => state.force_lock(december)).contains("forever")
+  expect broken_by(state => state.force_lock(january), from: State {}).contains("in turn")
+}
+
+test "a lock can't change its own month on the way, or leave it open" {
+  expect broken_by(state => {
+    state.force_lock(february)
+    state.entries.remove(Kind.invoice.key("free"))
+  }).contains("no entry")
+
+  expect broken_by(state => {
+    books.undo_match(edit state, "feb") catch _ { panic("February is open") }
+    state.force_lock(february)
+  }).contains("never change")
+
+  for (role, rule) in [(access.owner_role, "has ended"), (access.bookkeeper_role, "an owner")] {
+    expect broken_by(state => {
+      state.force_lock(february)
+      state.open_from = february
+    }, role).contains(rule)
+  }
+}
+
+test "a lock can't be saved with no report, or with another month's" {
+  report =
+    each("", "\{}", reports.text(sample(), january) else "", reports.text(sample(), march) else "")
+  expect broken_by(state => {
+    state.force_lock(february)
+    _ = state.locks.update(february, lock => { lock.report = report })
+  }).contains("headed by its month")
+}
+
+// Signing
+
+test "nobody signs for someone else, or for another time" {
   (by, at) = each(("someone else", now()), ("someone", now() - 1ms))
+  expect broken_by(state => {
+    state.force_match(["free"])
+    _ = state.matches.update("new", made => { made = Match { ..made, by, at } })
+  }).contains("who made it")
+
+  expect broken_by(state => {
+    state.force_reversal("jan", february)
+    _ = state.reversals.update("jan", reversal => { reversal = Reversal { ..reversal, by, at } })
+  }).contains("who made it")
+
   expect broken_by(state => {
     state.force_split(free_invoice())
     state.change_invoice("free", whole => {
       whole.split = whole.split.map(split => Split { ..split, by, at })
     })
   }).contains("who made it")
-}
 
-fn State.force_description(edit self, id: Str) {
-  @change_invoice(id, entry => { entry.details.description = "edited" })
-}
-
-fn State.force_amount(edit self, id: Str) {
-  @change_invoice(id, entry => { entry.details.amount = 11 })
-}
-
-test "a correction changes one entry, and only its amount or description" {
-  expect broken_by(state => state.force_amount("free")) == ""
-  for change in 0..5 {
-    expect broken_by(state => {
-      state.force_description("feb")
-      match change {
-        0 => state.change_invoice("feb", entry => { entry.details.date = february.last_day() })
-        1 => state.change_invoice("feb", entry => { entry.month = march })
-        2 => state.set_holder(:invoice, "feb", none)
-        3 => state.force_description("free")
-        else => state.entries.remove(free_invoice())
-      }
-    }).contains("only one entry's amount or description")
-  }
-}
-
-test "a lock can't correct an entry on the way" {
   expect broken_by(state => {
     state.force_lock(february)
-    state.force_amount("free")
-  }).contains("never corrected")
-}
-
-test "an entry that's matched, split or a part may get a new description, but not a new amount" {
-  id = each("feb", "free", "a")
-  expect broken_by(state => state.force_description(id), from: with_split()) == ""
-  expect broken_by(state => state.force_amount(id), from: with_split()).contains("keeps its amount")
+    _ = state.locks.update(february, lock => { lock = Lock { ..lock, by, at } })
+  }).contains("who made it")
 }
