@@ -5,7 +5,7 @@ import time { YearMonth }
 import server/saved_state { Tx }
 import ./access
 import ./entry { Amount, Correction, Description, Details, Entry, EntryKey, Kind }
-import ./matching { Match, Part, Reversal }
+import ./matching { Match, Member, Reversal }
 import ./reports
 import ./splitting { Split, SplitPart }
 import ./state { has_ended, Lock, State }
@@ -46,7 +46,9 @@ pub fn correct_entry(edit state: State, key: EntryKey, correction: Correction) -
   claim if fails { identical(state, old state) }
 
   // The harm that must never happen: a match or a split stops adding up.
-  claim if (old state).is_sound() { state.is_valid() and state.splits_hold_parts() }
+  claim if (old state).is_sound() {
+    state.live_matches_hold_members() and state.splits_hold_parts()
+  }
 
   var entry = error.found(state.entries.get(key))
   if entry.split is not none and entry.match_id is not none {
@@ -108,13 +110,14 @@ pub data Pick { kind: Kind, id: Text, field: Text }
 
 fn Pick.refuse(self, take why: error.Error) -> error.Error { error.with_field(why, @field) }
 
-// Each part is its pick's entry, at that entry's amount, and is neither split nor in a live match.
-spec fn are_parts_for(state: State, parts: [Part], picks: [Pick]) -> Bool {
-  parts.size == picks.size and every i in 0..parts.size {
-    parts[i].kind == picks[i].kind
-      and parts[i].id == picks[i].id
-      and state.entries.row(parts[i].key()) is some(entry)
-      and entry.details.amount == parts[i].amount
+// Each member is its pick's entry, at that entry's amount, and is neither split nor in a live
+// match.
+spec fn are_members_for(state: State, members: [Member], picks: [Pick]) -> Bool {
+  members.size == picks.size and every i in 0..members.size {
+    members[i].kind == picks[i].kind
+      and members[i].id == picks[i].id
+      and state.entries.row(members[i].key()) is some(entry)
+      and entry.details.amount == members[i].amount
       and entry.match_id is none
       and entry.split is none
   }
@@ -140,12 +143,12 @@ spec fn cents(state: State, picks: [Pick], kind: Kind) -> Int {
   })
 }
 
-proof fn parts_add_up(state: State, parts: [Part], picks: [Pick], kind: Kind) {
-  require are_parts_for(state, parts, picks)
-  claim matching.cents(parts, kind) == cents(state, picks, kind)
+proof fn members_add_up(state: State, members: [Member], picks: [Pick], kind: Kind) {
+  require are_members_for(state, members, picks)
+  claim matching.cents(members, kind) == cents(state, picks, kind)
 
-  if parts.size > 0 {
-    parts_add_up(state, parts[..parts.size - 1], picks[..picks.size - 1], kind)
+  if members.size > 0 {
+    members_add_up(state, members[..members.size - 1], picks[..picks.size - 1], kind)
   }
 }
 
@@ -155,13 +158,13 @@ spec fn can_match(state: State, picks: [Pick]) -> Bool {
 }
 
 // Looks up the picks, and fails unless they all exist, differ and are free.
-fn free_parts(state: State, picks: [Pick]) -> List<Part> {
+fn free_members(state: State, picks: [Pick]) -> List<Member> {
   claim succeeds == are_free(state, picks)
   claim if succeeds {
-    are_parts_for(state, result, picks) and matching.has_no_repeats(result)
+    are_members_for(state, result, picks) and matching.has_no_repeats(result)
   }
 
-  var parts = List<Part>(), seen = Set<EntryKey>()
+  var members = List<Member>(), seen = Set<EntryKey>()
   for at, pick in picks {
     // Every pick so far has passed the checks below.
     invariant are_free(state, picks[..at])
@@ -169,8 +172,8 @@ fn free_parts(state: State, picks: [Pick]) -> List<Part> {
       seen.has(key) == any i in 0..at { picks[i].key() == key }
     }
 
-    // So a pick that isn't in `seen` repeats no part.
-    invariant every part in parts { seen.has(part.key()) }
+    // So a pick that isn't in `seen` repeats no member.
+    invariant every member in members { seen.has(member.key()) }
 
     key = pick.kind.key(pick.id)
     if seen.has(key) {
@@ -188,10 +191,10 @@ fn free_parts(state: State, picks: [Pick]) -> List<Part> {
       fail pick.refuse(error.conflict("is split, so match its parts", code: "split"))
     }
 
-    parts.push(Part { kind: pick.kind, id: pick.id, amount: entry.details.amount })
+    members.push(Member { kind: pick.kind, id: pick.id, amount: entry.details.amount })
   }
 
-  parts
+  members
 }
 
 fn with_line(line_id: Str, items: [Pick]) -> List<Pick> {
@@ -207,29 +210,29 @@ pub fn add_match(edit state: State, tx: Tx, id: Str, line_id: Str, items: [Pick]
   claim succeeds == can_match(old state, with_line(line_id, items))
   claim if succeeds {
     state.matches.row(id) == result
-      and are_parts_for(old state, result.parts, with_line(line_id, items))
+      and are_members_for(old state, result.members, with_line(line_id, items))
   }
 
   picks = with_line(line_id, items)
-  parts = free_parts(state, picks)
-  prove every kind: Kind { matching.cents(parts, kind) == cents(state, picks, kind) } by {
-    parts_add_up(state, parts, picks, kind)
+  members = free_members(state, picks)
+  prove every kind: Kind { matching.cents(members, kind) == cents(state, picks, kind) } by {
+    members_add_up(state, members, picks, kind)
   }
 
-  if not matching.is_balanced(parts) {
-    (net, due) = (matching.net(parts), matching.total(parts, :line))
+  if not matching.is_balanced(members) {
+    (net, due) = (matching.net(members), matching.total(members, :line))
     fail error.new(422, "The items come to {net}, but the line is {due}.", code: "unbalanced")
   }
 
-  line = state.entries.get(Kind.line.key(line_id)) else panic("free_parts has found it")
-  for at, part in parts {
-    invariant every each_part in parts {
-      state.entries.row(each_part.key())?.details.amount == each_part.amount
+  line = state.entries.get(Kind.line.key(line_id)) else panic("free_members has found it")
+  for at, member in members {
+    invariant every each_member in members {
+      state.entries.row(each_member.key())?.details.amount == each_member.amount
     }
 
-    invariant every i in 0..at { state.entries.row(parts[i].key())?.match_id == id }
+    invariant every i in 0..at { state.entries.row(members[i].key())?.match_id == id }
     invariant every key: EntryKey {
-      state.entries.row(key) == (old state).entries.row(key) or matching.lists(parts, key)
+      state.entries.row(key) == (old state).entries.row(key) or matching.lists(members, key)
     }
 
     invariant every key: EntryKey {
@@ -237,10 +240,10 @@ pub fn add_match(edit state: State, tx: Tx, id: Str, line_id: Str, items: [Pick]
         == (old state).entries.row(key).map(entry => Entry { ..entry, match_id: none })
     }
 
-    _ = state.entries.update(part.key(), entry => { entry.match_id = id })
+    _ = state.entries.update(member.key(), entry => { entry.match_id = id })
   }
 
-  made = Match { parts, month: state.booking_month(line.month), by: tx.user_id, at: tx.now }
+  made = Match { members, month: state.booking_month(line.month), by: tx.user_id, at: tx.now }
   state.matches.insert(id, made)
   made
 }
@@ -256,7 +259,7 @@ pub fn undo_match(edit state: State, id: Str) {
     fail error.conflict("Its month is locked, so it takes a reversal.", code: "locked")
   }
 
-  release(edit state, id, undone.parts)
+  release(edit state, id, undone.members)
   state.matches.remove(id)
 }
 
@@ -274,7 +277,7 @@ pub fn reverse_match(edit state: State, tx: Tx, id: Str, reason: Description) ->
   claim if succeeds {
     state.matches.row(id) is some(reversed)
       and reversed.month < result.month
-      and every part in reversed.parts { state.entries.row(part.key())?.match_id is none }
+      and every member in reversed.members { state.entries.row(member.key())?.match_id is none }
   }
 
   original = error.found(state.matches.get(id))
@@ -286,16 +289,16 @@ pub fn reverse_match(edit state: State, tx: Tx, id: Str, reason: Description) ->
     fail error.conflict("It's already reversed.", code: "reversed")
   }
 
-  release(edit state, id, original.parts)
+  release(edit state, id, original.members)
   reversal = Reversal { month: state.open_from, reason, by: tx.user_id, at: tx.now }
   state.reversals.insert(id, reversal)
   reversal
 }
 
-fn release(edit state: State, match_id: Str, parts: [Part]) {
-  for part in parts {
-    _ = state.entries.update(part.key(), entry => {
-      if entry.match_id != match_id { panic("a live match holds each of its parts") }
+fn release(edit state: State, match_id: Str, members: [Member]) {
+  for member in members {
+    _ = state.entries.update(member.key(), entry => {
+      if entry.match_id != match_id { panic("a live match holds each of its members") }
       entry.match_id = none
     })
   }

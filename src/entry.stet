@@ -16,12 +16,12 @@ pub type EntryId = Text
 
 const id_marks = ascii_set(" -_.:#/+")
 
-// An id goes in a path, where the server refuses a part that's only dots.
+// An id goes in a path, where the server refuses a segment that's only dots.
 fn is_id(text: Str) -> Bool {
   1 <= text.size <= 100
     and text.trim() == text
     and text.bytes.all(byte => byte.is_letter() or byte.is_digit() or id_marks.has(byte))
-    and text.split('/').all(part => part.trim() != "." and part.trim() != "..")
+    and text.split('/').all(segment => segment.trim() != "." and segment.trim() != "..")
 }
 
 pub type Description = Text where it.size <= 500, "must be at most 500 bytes"

@@ -21,7 +21,7 @@ pub fn add_routes(edit router: http.Router<Text>) {
   router.write("PATCH /fees/:id*", correct_fee)
 }
 
-// The first part of a path.
+// The first segment of a path.
 table Collection | kind: Kind {
   lines          | :line
   invoices       | :invoice

@@ -23,10 +23,10 @@ test "each kind of entry has its own ids" {
 test "any id that's accepted can be read and deleted" {
   with_server(() => {
     var ids: List<Text> = ["2027/04", "#1001", "a/../b", "a%2Fb", "a\\b", "a?b;c", "a+b:c"]
-    parts = ["", "a", ".", "/", " "]
-    for a in parts {
-      for b in parts {
-        for c in parts { ids.push_unique("{a}{b}{c}") }
+    pieces = ["", "a", ".", "/", " "]
+    for a in pieces {
+      for b in pieces {
+        for c in pieces { ids.push_unique("{a}{b}{c}") }
       }
     }
 

@@ -2,26 +2,26 @@
 // none of it runs.
 part of state
 
-// Every live match holds each of its parts.
-pub spec fn State.is_valid(self) -> Bool {
+// Every live match holds each of its members.
+pub spec fn State.live_matches_hold_members(self) -> Bool {
   every id: Text {
     if @matches.row(id) is some(made) and @reversals.row(id) is none {
-      every part in made.parts {
-        @entries.row(part.key()) is some(entry)
+      every member in made.members {
+        @entries.row(member.key()) is some(entry)
           and entry.match_id == id
-          and entry.details.amount == part.amount
+          and entry.details.amount == member.amount
       }
     }
   }
 }
 
-// The other way around: an entry that names a match is a part of it, and that match is live.
+// The other way around: an entry that names a match is a member of it, and that match is live.
 pub spec fn State.has_no_strays(self) -> Bool {
   every key: EntryKey {
     if @entries.row(key)?.match_id is some(id) {
       @reversals.row(id) is none
         and @matches.row(id) is some(made)
-        and matching.lists(made.parts, key)
+        and matching.lists(made.members, key)
     }
   }
 }
@@ -29,7 +29,7 @@ pub spec fn State.has_no_strays(self) -> Bool {
 // Every match nets to its line, even one that's since been reversed.
 pub spec fn State.matches_add_up(self) -> Bool {
   every id: Text {
-    if @matches.row(id) is some(made) { matching.adds_up(made.parts) }
+    if @matches.row(id) is some(made) { matching.adds_up(made.members) }
   }
 }
 
@@ -87,8 +87,8 @@ pub spec fn State.reuses_only_freed_entries(self) -> Bool {
 }
 
 pub spec fn share_nothing(first: Match, second: Match) -> Bool {
-  every x in first.parts {
-    every y in second.parts { x.kind != y.kind or x.id != y.id }
+  every x in first.members {
+    every y in second.members { x.kind != y.kind or x.id != y.id }
   }
 }
 
@@ -130,7 +130,7 @@ pub spec fn State.splits_in_order(self) -> Bool {
 
 // `State.rules` needs a line for each of these.
 pub spec fn State.is_sound(self) -> Bool {
-  @is_valid()
+  @live_matches_hold_members()
     and @has_no_strays()
     and @matches_add_up()
     and @reverses_in_order()
@@ -146,12 +146,12 @@ pub proof fn new_state_is_sound() { claim State {}.is_sound() }
 
 // The harm that must never happen: one entry explains money in two live matches.
 pub proof fn live_matches_share_nothing(state: State, a: Text, b: Text) {
-  require state.is_valid(), a != b
+  require state.live_matches_hold_members(), a != b
   require state.reversals.row(a) is none, state.reversals.row(b) is none
 
   claim if state.matches.row(a) is some(first) and state.matches.row(b) is some(second) {
-    every x in first.parts {
-      every y in second.parts { x.kind != y.kind or x.id != y.id }
+    every x in first.members {
+      every y in second.members { x.kind != y.kind or x.id != y.id }
     }
   }
 }
@@ -162,7 +162,7 @@ pub spec fn State.was_live(self, id: Str, month: YearMonth) -> Bool {
 
 pub spec fn State.was_matched(self, key: EntryKey, month: YearMonth) -> Bool {
   any id: Text {
-    @was_live(id, month) and @matches.row(id) is some(made) and matching.lists(made.parts, key)
+    @was_live(id, month) and @matches.row(id) is some(made) and matching.lists(made.members, key)
   }
 }
 
@@ -197,7 +197,7 @@ pub proof fn no_whole_is_matched(state: State, ids: [Text], match_id: Text) {
   require state.is_sound(), state.is_lineage(ids), state.reversals.row(match_id) is none
 
   claim if state.matches.row(match_id) is some(made) {
-    not matching.lists(made.parts, Kind.invoice.key(ids[ids.size - 1]))
+    not matching.lists(made.members, Kind.invoice.key(ids[ids.size - 1]))
   }
 }
 

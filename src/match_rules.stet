@@ -3,33 +3,33 @@ part of state
 
 fn keep_match_rules(before: State, after: State, edit tx: Tx) {
   balances = after.matches.all_changes(before.matches, (_, _, now) => {
-    now is not some(made) or matching.is_balanced(made.parts)
+    now is not some(made) or matching.is_balanced(made.members)
   })
 
   kept_balances = tx.keeps_rule("a match nets to its line", balances)
   proved require kept_balances
 
   well_formed = after.matches.all_changes(before.matches, (_, _, now) => {
-    now is not some(made) or matching.is_well_formed(made.parts)
+    now is not some(made) or matching.is_well_formed(made.members)
   })
 
   kept_well_formed = tx.keeps_rule("a match has one line, and counts nothing twice", well_formed)
   proved require kept_well_formed
 
   // An entry names one match at most, so these two rules keep it out of a second live one.
-  takes_parts = after.matches.all_changes(before.matches, (id, _, now) => {
-    now is not some(made) or made.parts.all(part => after.holds(id, part))
+  holds_members = after.matches.all_changes(before.matches, (id, _, now) => {
+    now is not some(made) or made.members.all(member => after.holds(id, member))
   })
 
-  kept_takes_parts = tx.keeps_rule("a new match holds each of its parts", takes_parts)
-  proved require kept_takes_parts
+  kept_holds_members = tx.keeps_rule("a new match holds each of its members", holds_members)
+  proved require kept_holds_members
 
-  parts_stay = after.entries.all_changes(before.entries, (_, was, now) => {
+  members_stay = after.entries.all_changes(before.entries, (_, was, now) => {
     was?.match_id is not some(id) or now?.match_id == id or not after.is_live(id)
   })
 
-  kept_parts_stay = tx.keeps_rule("nothing is taken from a live match", parts_stay)
-  proved require kept_parts_stay
+  kept_members_stay = tx.keeps_rule("nothing is taken from a live match", members_stay)
+  proved require kept_members_stay
 
   // An entry that named any other match would be in no unmatched list, and could never be
   // matched.
@@ -39,7 +39,7 @@ fn keep_match_rules(before: State, after: State, edit tx: Tx) {
       or (after.matches.has(id) and not before.matches.has(id))
   })
     and after.matches.all_changes(before.matches, (id, _, now) => {
-      now is not some(made) or after.is_joined_only_by_parts(before, id, made)
+      now is not some(made) or after.is_joined_only_by_members(before, id, made)
     })
 
   kept_joins_new_match =
@@ -56,9 +56,9 @@ fn keep_match_rules(before: State, after: State, edit tx: Tx) {
   proved require kept_matches_fixed
 
   matches_booked = after.matches.all_changes(before.matches, (_, _, now) => {
-    now is not some(made) or made.parts.all(part => {
-      part.kind is not :line
-        or (after.entries.get(part.key()) is some(line)
+    now is not some(made) or made.members.all(member => {
+      member.kind is not :line
+        or (after.entries.get(member.key()) is some(line)
           and made.month == after.booking_month(line.month))
     })
   })
@@ -67,32 +67,33 @@ fn keep_match_rules(before: State, after: State, edit tx: Tx) {
     tx.keeps_rule("a match is booked in the first open month from its line's", matches_booked)
   proved require kept_matches_booked
 
-  frees_parts = after.reversals.all_changes(before.reversals, (id, _, _) => {
+  frees_members = after.reversals.all_changes(before.reversals, (id, _, _) => {
     after.matches.get(id) is some(original) and after.has_freed(id, original)
   })
     and after.matches.all_changes(before.matches, (id, was, _) => {
       was is not some(undone) or after.has_freed(id, undone)
     })
 
-  kept_frees_parts = tx.keeps_rule("a match that's reversed or undone frees its parts", frees_parts)
-  proved require kept_frees_parts
+  kept_frees_members =
+    tx.keeps_rule("a match that's reversed or undone frees its members", frees_members)
+  proved require kept_frees_members
 }
 
-// Whether the part's entry has that amount, and names that match as its own.
-fn State.holds(self, match_id: Str, part: Part) -> Bool {
-  @entries.get(part.key()) is some(entry)
+// Whether the member's entry has that amount, and names that match as its own.
+fn State.holds(self, match_id: Str, member: Member) -> Bool {
+  @entries.get(member.key()) is some(entry)
     and entry.match_id == match_id
-    and entry.details.amount == part.amount
+    and entry.details.amount == member.amount
 }
 
-// The set keeps this from taking quadratic time on a match with thousands of parts.
-fn State.is_joined_only_by_parts(self, before: State, match_id: Str, made: Match) -> Bool {
-  keys = matching.keys(made.parts)
+// The set keeps this from taking quadratic time on a match with thousands of members.
+fn State.is_joined_only_by_members(self, before: State, match_id: Str, made: Match) -> Bool {
+  keys = matching.keys(made.members)
   @entries.all_changes(before.entries, (key, _, now) => now?.match_id != match_id or keys.has(key))
 }
 
 fn State.has_freed(self, match_id: Str, ended: Match) -> Bool {
-  ended.parts.all(part => @entries.get(part.key())?.match_id != match_id)
+  ended.members.all(member => @entries.get(member.key())?.match_id != match_id)
 }
 
 fn keep_reversal_rules(before: State, after: State, edit tx: Tx) {

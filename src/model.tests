@@ -371,7 +371,7 @@ fn Model.by_date(self, entries: [Recorded]) -> Text {
   }))
 }
 
-fn Matched.parts(self, kind: Kind) -> List<Text> {
+fn Matched.briefs(self, kind: Kind) -> List<Text> {
   @members.filter(entry => entry.sent.kind == kind).map(entry => entry.brief())
 }
 
@@ -380,9 +380,9 @@ fn Matched.json(self, as_of: Int = 12) -> Text {
   var members: List<(Str, Text)> = [
     ("id", json.quote(@id)),
     ("month", json.quote(month_text(@month))),
-    ("line", @parts(:line)[0]),
-    ("invoices", array(@parts(:invoice))),
-    ("fees", array(@parts(:fee))),
+    ("line", @briefs(:line)[0]),
+    ("invoices", array(@briefs(:invoice))),
+    ("fees", array(@briefs(:fee))),
     ("by", json.quote(@stamp.by)),
     ("at", json.encode(@stamp.at)),
   ]

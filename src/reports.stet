@@ -2,9 +2,9 @@
 import json { Json }
 import time { YearMonth }
 import ./entry { Details, Entry, EntryKey, Kind, Money }
-import ./matching { Part }
+import ./matching { Member }
 import ./state { State }
-import ./views { MatchView, PartView, ReversalView, SplitView }
+import ./views { BriefEntry, MatchView, ReversalView, SplitView }
 
 // This leaves out the entry's match, which may belong to another month.
 data Listed {
@@ -78,7 +78,7 @@ fn keys_matched_after(state: State, kind: Kind, month: YearMonth) -> List<EntryK
   claim every key in result { key.0 == kind.name and is_matched_after(state, key, month) }
   claim every id: Text {
     if state.matches.row(id) is some(made) and made.month > month {
-      has_parts(result, made.parts, kind)
+      has_members(result, made.members, kind)
     }
   }
 
@@ -89,25 +89,25 @@ fn keys_matched_after(state: State, kind: Kind, month: YearMonth) -> List<EntryK
     if state.matches.row(id) is some(made) and made.month > month { later.has((id, made)) }
   }
 
-  later.flat_map(row => keys_of(row.1.parts, kind))
+  later.flat_map(row => keys_of(row.1.members, kind))
 }
 
-fn keys_of(parts: [Part], kind: Kind) -> List<EntryKey> {
-  claim has_parts(result, parts, kind)
-  claim every key in result { key.0 == kind.name and matching.lists(parts, key) }
+fn keys_of(members: [Member], kind: Kind) -> List<EntryKey> {
+  claim has_members(result, members, kind)
+  claim every key in result { key.0 == kind.name and matching.lists(members, key) }
 
-  parts.filter_map(part => if part.kind == kind { part.key() } else { none })
+  members.filter_map(member => if member.kind == kind { member.key() } else { none })
 }
 
-spec fn has_parts(keys: [EntryKey], parts: [Part], kind: Kind) -> Bool {
-  every part in parts {
-    if part.kind == kind { keys.has(part.key()) }
+spec fn has_members(keys: [EntryKey], members: [Member], kind: Kind) -> Bool {
+  every member in members {
+    if member.kind == kind { keys.has(member.key()) }
   }
 }
 
 spec fn is_matched_after(state: State, key: EntryKey, month: YearMonth) -> Bool {
   any id: Text {
-    state.matches.row(id) is some(made) and made.month > month and matching.lists(made.parts, key)
+    state.matches.row(id) is some(made) and made.month > month and matching.lists(made.members, key)
   }
 }
 
@@ -350,7 +350,7 @@ fn contents(state: State, month: YearMonth) -> Report {
   Report { month, totals, unmatched, lines, matches, reversals, splits: splits_in(state, month) }
 }
 
-spec fn are_apart(first: [PartView], second: [PartView]) -> Bool {
+spec fn are_apart(first: [BriefEntry], second: [BriefEntry]) -> Bool {
   every x in first {
     every y in second { x.id != y.id }
   }

@@ -8,7 +8,7 @@ import server/store
 import ./access
 import ./entry { Details, Entry, EntryKey, Kind }
 import ./line_log
-import ./matching { Match, Part, Reversal }
+import ./matching { Match, Member, Reversal }
 import ./reports
 import ./splitting { Split, SplitPart }
 
@@ -122,7 +122,7 @@ pub State is saved_state.Stored {
     // Every change keeps the invariants. These lines have to stay in this function: it's only
     // because it has a `proved require` of its own that those above are proved for each route.
     if not tx.skips_proof {
-      proved require if before.is_valid() { after.is_valid() }
+      proved require if before.live_matches_hold_members() { after.live_matches_hold_members() }
       proved require if before.is_sound() { after.has_no_strays() }
       proved require if before.is_sound() { after.matches_add_up() }
       proved require if before.is_sound() { after.reverses_in_order() }

@@ -58,10 +58,10 @@ fn State.set_holder(edit self, kind: Kind, id: Str, holder: Text?) {
 
 // Saves a match of the free line to these invoices, with no checks.
 fn State.force_match(edit self, invoices: [Str], amount: Amount = 10, month: YearMonth = february) {
-  var parts: List<Part> = [Part { kind: :line, id: "free", amount }]
-  for id in invoices { parts.push(Part { kind: :invoice, id, amount: 10 }) }
-  for part in parts { @set_holder(part.kind, part.id, "new") }
-  @matches.insert("new", Match { parts, month, by: "someone", at: now() })
+  var members: List<Member> = [Member { kind: :line, id: "free", amount }]
+  for id in invoices { members.push(Member { kind: :invoice, id, amount: 10 }) }
+  for member in members { @set_holder(member.kind, member.id, "new") }
+  @matches.insert("new", Match { members, month, by: "someone", at: now() })
 }
 
 fn State.force_reversal(edit self, id: Str, month: YearMonth) {
@@ -221,13 +221,13 @@ test "a match has to net to its line, at its entries' own amounts" {
   expect broken_by(state => state.force_match([])).contains("nets to its line")
   expect broken_by(state => state.force_match(["free", "free"], amount: 20))
     .contains("nothing twice")
-  expect broken_by(state => state.force_match([], amount: 0)).contains("holds each of its parts")
+  expect broken_by(state => state.force_match([], amount: 0)).contains("holds each of its members")
 }
 
 test "a match has exactly one line" {
-  line = Part { kind: :line, id: "free", amount: 0 }
-  parts: List<Part> = each([], [line, Part { ..line, id: "feb" }])
-  made = Match { parts, month: february, by: "someone", at: now() }
+  line = Member { kind: :line, id: "free", amount: 0 }
+  members: List<Member> = each([], [line, Member { ..line, id: "feb" }])
+  made = Match { members, month: february, by: "someone", at: now() }
   expect broken_by(state => state.matches.insert("new", made)).contains("has one line")
 }
 
@@ -238,7 +238,7 @@ test "nothing is in two live matches" {
   expect broken_by(state => {
     state.force_match(["feb"])
     state.set_holder(:invoice, "feb", "feb")
-  }).contains("holds each of its parts")
+  }).contains("holds each of its members")
 }
 
 test "an entry stays in its live match" {
@@ -275,12 +275,12 @@ test "a match isn't booked in some other open month" {
   expect broken_by(state => state.force_match(["free"]), from: later).contains("a match is booked")
 }
 
-test "a match that's undone or reversed frees its parts" {
-  expect broken_by(state => state.matches.remove("feb")).contains("frees its parts")
+test "a match that's undone or reversed frees its members" {
+  expect broken_by(state => state.matches.remove("feb")).contains("frees its members")
   expect broken_by(state => {
     state.force_reversal("jan", february)
     state.set_holder(:invoice, "jan", "jan")
-  }).contains("frees its parts")
+  }).contains("frees its members")
 }
 
 // Splits

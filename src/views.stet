@@ -49,14 +49,15 @@ pub fn of_entry(
   view
 }
 
-pub data PartView { id: Text, amount: Money }
+// An entry as a match or a split shows it, whether it's a member, a part or a whole.
+pub data BriefEntry { id: Text, amount: Money }
 
 pub data MatchView {
   id: Text,
   month: time.YearMonth,
-  line: PartView,
-  invoices: List<PartView>,
-  fees: List<PartView>,
+  line: BriefEntry,
+  invoices: List<BriefEntry>,
+  fees: List<BriefEntry>,
   by: Text,
   at: Moment,
   reversed_in: time.YearMonth?,
@@ -64,20 +65,20 @@ pub data MatchView {
 
 pub MatchView is Json
 
-spec fn shows_parts(items: [PartView], made: Match, kind: Kind) -> Bool {
+spec fn shows_members(items: [BriefEntry], made: Match, kind: Kind) -> Bool {
   (every item in items {
-    any part in made.parts {
-      part.kind == kind and part.id == item.id and part.amount == item.amount
+    any member in made.members {
+      member.kind == kind and member.id == item.id and member.amount == item.amount
     }
   })
-    and every part in made.parts {
-      if part.kind == kind {
-        any item in items { item.id == part.id }
+    and every member in made.members {
+      if member.kind == kind {
+        any item in items { item.id == member.id }
       }
     }
 }
 
-pub spec fn cents(items: [PartView]) -> Int { items.sum(item => item.amount.units) }
+pub spec fn cents(items: [BriefEntry]) -> Int { items.sum(item => item.amount.units) }
 
 pub spec fn MatchView.adds_up(self) -> Bool {
   cents(@invoices) - cents(@fees) == @line.amount.units
@@ -87,28 +88,28 @@ pub spec fn MatchView.shows(self, made: Match) -> Bool {
   @month == made.month
     and @by == made.by
     and @at == made.at
-    and shows_parts([@line], made, :line)
-    and shows_parts(@invoices, made, :invoice)
-    and shows_parts(@fees, made, :fee)
+    and shows_members([@line], made, :line)
+    and shows_members(@invoices, made, :invoice)
+    and shows_members(@fees, made, :fee)
 }
 
 pub fn of_match(state: State, id: Str, made: Match) -> MatchView {
   claim result.id == id and result.shows(made)
-  claim if matching.adds_up(made.parts) { result.adds_up() }
+  claim if matching.adds_up(made.members) { result.adds_up() }
 
-  [line] = parts_of(made, :line) else panic("a saved match has one line")
-  (invoices, fees) = (parts_of(made, :invoice), parts_of(made, :fee))
+  [line] = members_of(made, :line) else panic("a saved match has one line")
+  (invoices, fees) = (members_of(made, :invoice), members_of(made, :fee))
   reversed_in = state.reversals.get(id)?.month
   MatchView { id, month: made.month, line, invoices, fees, by: made.by, at: made.at, reversed_in }
 }
 
-fn parts_of(made: Match, kind: Kind) -> List<PartView> {
-  claim shows_parts(result, made, kind)
-  claim cents(result) == matching.cents(made.parts, kind)
+fn members_of(made: Match, kind: Kind) -> List<BriefEntry> {
+  claim shows_members(result, made, kind)
+  claim cents(result) == matching.cents(made.members, kind)
 
-  made.parts
-    .filter(part => part.kind == kind)
-    .map(part => PartView { id: part.id, amount: part.amount })
+  made.members
+    .filter(member => member.kind == kind)
+    .map(member => BriefEntry { id: member.id, amount: member.amount })
 }
 
 pub data ReversalView {
@@ -140,8 +141,8 @@ pub fn of_reversal(state: State, match_id: Str, reversal: Reversal) -> ReversalV
 }
 
 pub data SplitView {
-  invoice: PartView,
-  parts: List<PartView>,
+  invoice: BriefEntry,
+  parts: List<BriefEntry>,
   month: time.YearMonth,
   by: Text,
   at: Moment,
@@ -171,8 +172,8 @@ pub fn of_split(id: Str, whole: Entry) -> SplitView? {
 
   split = try whole.split
   SplitView {
-    invoice: PartView { id, amount: whole.details.amount },
-    parts: split.parts.map(part => PartView { id: part.id, amount: part.amount }),
+    invoice: BriefEntry { id, amount: whole.details.amount },
+    parts: split.parts.map(part => BriefEntry { id: part.id, amount: part.amount }),
     month: split.month,
     by: split.by,
     at: split.at,
