@@ -4,7 +4,7 @@ import error
 import time { YearMonth }
 import server/saved_state { Tx }
 import ./access
-import ./entry { Amount, Correction, Description, Details, Entry, EntryKey, Kind }
+import ./entry { Amount, Correction, Description, Details, Entry, EntryKey, Kind, NewEntry }
 import ./matching { Match, Member, Reversal }
 import ./reports
 import ./splitting { Split, SplitPart }
@@ -22,6 +22,32 @@ pub fn add_entry(edit state: State, key: EntryKey, details: Details) -> Entry {
   entry = Entry { details, month: state.booking_month(details.date.year_month()) }
   state.entries.insert(key, entry)
   entry
+}
+
+// `row` is the number that a spreadsheet shows beside the line.
+pub data StatementLine { row: Int, line: NewEntry }
+
+// Returns how many lines were added. Statements often overlap, so a line that's already there is
+// skipped if it's the same.
+pub fn import_lines(edit state: State, lines: [StatementLine]) -> Int {
+  var added = 0
+  for StatementLine { row, line } in lines {
+    key = Kind.line.key(line.id)
+    if state.entries.get(key) is some(known) {
+      if unpadded(known.details) == unpadded(line.details()) { continue }
+      fail error.conflict("Row {row} has the id of a different line.", code: "id_taken")
+    }
+
+    _ = add_entry(edit state, key, line.details())
+    added += 1
+  }
+
+  added
+}
+
+// A row's cells are trimmed, but a line that was recorded by hand keeps its description's padding.
+fn unpadded(details: Details) -> Details {
+  Details { ..details, description: details.description.trim() }
 }
 
 // Returns the entry as it now is.

@@ -5,8 +5,8 @@ import json { Json }
 import url
 import server/http { Request, Response, SignedIn }
 import server/verbs { Verbs }
-import ./books
-import ./entry { Details, Kind, Money, NewEntry }
+import ./books { StatementLine }
+import ./entry { Money, NewEntry }
 import ./state { database }
 
 // A statement is saved in one change, which other writers wait for.
@@ -18,9 +18,6 @@ pub fn add_routes(edit router: http.Router<Text>) {
     group.write("POST /statements", import_statement)
   })
 }
-
-// `row` is the number that a spreadsheet shows beside the line.
-data StatementLine { row: Int, line: NewEntry }
 
 fn column_name(heading: Str) -> Text { heading.trim().lower_ascii() }
 
@@ -148,28 +145,11 @@ fn check_total(lines: [StatementLine], total: Money) {
 
 data Imported is Json { added: Int, already_there: Int }
 
-// A row's cells are trimmed, but a line that was recorded by hand keeps its description's padding.
-fn unpadded(details: Details) -> Details {
-  Details { ..details, description: details.description.trim() }
-}
-
-// Statements often overlap, so a line that's already there is skipped if it's the same.
 fn import_statement(caller: SignedIn<Text>, request: Request, body: http.Body) -> Response {
   lines = read_statement(body.bytes)
   if read_total(request) is some(total) { check_total(lines, total) }
   database.write(request, caller, (state, _) => {
-    var added = 0
-    for StatementLine { row, line } in lines {
-      key = Kind.line.key(line.id)
-      if state.entries.get(key) is some(known) {
-        if unpadded(known.details) == unpadded(line.details()) { continue }
-        fail error.conflict("Row {row} has the id of a different line.", code: "id_taken")
-      }
-
-      _ = books.add_entry(edit state, key, line.details())
-      added += 1
-    }
-
+    added = books.import_lines(edit state, lines)
     http.json_of(200, Imported { added, already_there: lines.size - added })
   })
 }
