@@ -5,9 +5,8 @@ import server/http { Created, Reply, Request, Response, SignedIn, WithSlashes }
 import server/verbs { Verbs }
 import ./books
 import ./entry { Correction, Kind, NewEntry }
-import ./owed
 import ./state { database }
-import ./views { EntryView }
+import ./views { EntryPage, EntryView }
 
 pub fn add_routes(edit router: http.Router<Text>) {
   router.write("POST /:collection", add)
@@ -38,46 +37,29 @@ fn add(
 ) -> Response {
   database.write(request, caller, (state, _) => {
     entry = books.add_entry(edit state, collection.kind.key(new.id), new.details())
-    var known: owed.Known = Map()
-    Created(views.of_entry(state, collection.kind, new.id, entry, edit known)).respond()
+    Created(views.of_entry(state, collection.kind, new.id, entry)).respond()
   })
 }
 
 type PageSize = Int where 1 <= it <= 1_000
 data Wanted is http.Query { unmatched: Bool = false, from: Text = "", limit: PageSize = 100 }
 
-data EntryPage { items: List<EntryView>, next: Text? }
-EntryPage is Json { writes_null = true }
-
 fn list(_: SignedIn<Text>, request: Request, collection: Collection, wanted: Wanted) -> EntryPage {
   database.read(request, state => {
     kind = collection.kind
-    var known: owed.Known = Map()
-    page = if wanted.unmatched {
-      rows = state.entries.all_with_key(it => it.unmatched, kind.name)
-      rows.page(
-        wanted.from,
-        wanted.limit,
-        ((_, id), entry) => views.of_entry(state, kind, id, entry, edit known),
-      )
+    if wanted.unmatched {
+      unmatched = state.entries.all_with_key(it => it.unmatched, kind.name)
+      views.of_page(state, kind, unmatched, wanted.from, wanted.limit)
     } else {
-      rows = state.entries.all().under(kind.name)
-      rows.page(
-        wanted.from,
-        wanted.limit,
-        ((_, id), entry) => views.of_entry(state, kind, id, entry, edit known),
-      )
+      views.of_page(state, kind, state.entries.all().under(kind.name), wanted.from, wanted.limit)
     }
-
-    EntryPage { items: page.items, next: page.next }
   })
 }
 
 fn show(_: SignedIn<Text>, request: Request, collection: Collection, id: WithSlashes) -> EntryView {
   database.read(request, state => {
     entry = error.found(state.entries.get(collection.kind.key(id.text)))
-    var known: owed.Known = Map()
-    views.of_entry(state, collection.kind, id.text, entry, edit known)
+    views.of_entry(state, collection.kind, id.text, entry)
   })
 }
 
@@ -121,8 +103,7 @@ fn correct(
 
   database.write(request, caller, (state, _) => {
     entry = books.correct_entry(edit state, kind.key(id), correction)
-    var known: owed.Known = Map()
-    http.json_of(200, views.of_entry(state, kind, id, entry, edit known))
+    http.json_of(200, views.of_entry(state, kind, id, entry))
   })
 }
 

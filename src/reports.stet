@@ -4,7 +4,7 @@ import time { YearMonth }
 import ./entry { Details, Entry, EntryKey, Kind, Money }
 import ./matching { Member }
 import ./state { State }
-import ./views { BriefEntry, MatchView, ReversalView, SplitView }
+import ./views { BriefEntry, InvoiceOnly, MatchView, ReversalView, SplitView }
 
 // This leaves out the entry's match, which may belong to another month.
 data Listed {
@@ -13,7 +13,7 @@ data Listed {
   month: YearMonth,
   amount: Money,
   description: Text,
-  part_of: Text??,  // Only an invoice has this. It's left out if it's none.
+  part_of: InvoiceOnly<Text>,
 }
 
 data Unmatched { lines: List<Listed>, invoices: List<Listed>, fees: List<Listed> }
@@ -46,7 +46,7 @@ Report is Json { writes_null = true }
 
 fn listed(kind: Kind, id: Str, entry: Entry) -> Listed {
   Details { date, amount, description } = entry.details
-  part_of: Text?? = if kind is :invoice { some(entry.part_of) } else { none }
+  part_of: InvoiceOnly<Text> = if kind is :invoice { views.shown(entry.part_of) } else { none }
   Listed { id, date, month: entry.month, amount, description, part_of }
 }
 

@@ -2,10 +2,18 @@
 // stored field isn't sent by accident.
 import json { Json }
 import time
-import ./entry { Entry, Kind, Money }
+import server/store
+import ./entry { Entry, EntryKey, Kind, Money }
 import ./matching { Match, Reversal }
 import ./owed
 import ./state { State }
+
+// A field that only an invoice has. The outer level says whether the field is in the JSON at all,
+// so it's none for a line or a fee. The inner one is its value, which is written as null if it's
+// none.
+pub type InvoiceOnly<T> = T??
+
+pub fn shown<T>(take value: T?) -> InvoiceOnly<T> { some(value) }
 
 pub data EntryView {
   id: Text,
@@ -14,16 +22,19 @@ pub data EntryView {
   amount: Money,
   description: Text,
   match_id: Text?,
-
-  // Only an invoice has these. They're left out if they're none.
-  part_of: Text?? = none,
-  parts: List<Text>?? = none,
-  outstanding: Money?? = none,
+  part_of: InvoiceOnly<Text> = none,
+  parts: InvoiceOnly<List<Text>> = none,
+  outstanding: InvoiceOnly<Money> = none,
 }
 
 pub EntryView is Json { writes_null = true }
 
-pub fn of_entry(
+pub fn of_entry(state: State, kind: Kind, id: Str, entry: Entry) -> EntryView {
+  var known: owed.Known = Map()
+  of_entry_with(state, kind, id, entry, edit known)
+}
+
+fn of_entry_with(
   state: State,
   kind: Kind,
   id: Str,
@@ -41,12 +52,30 @@ pub fn of_entry(
   }
 
   if kind is :invoice {
-    view.part_of = some(entry.part_of)
-    view.parts = some(some(owed.part_ids(entry)))
-    view.outstanding = some(some(owed.outstanding(state, entry, edit known)))
+    view.part_of = shown(entry.part_of)
+    view.parts = shown(owed.part_ids(entry))
+    view.outstanding = shown(owed.outstanding(state, entry, edit known))
   }
 
   view
+}
+
+pub data EntryPage { items: List<EntryView>, next: Text? }
+pub EntryPage is Json { writes_null = true }
+
+// The store also ends a page once its items take too much memory, so a change to EntryView's fields
+// moves where a page of large ones ends.
+pub fn of_page<Order: store.Order<EntryKey, Entry, store.InMemory>>(
+  state: State,
+  kind: Kind,
+  take rows: store.Iter<EntryKey, Entry, store.InMemory, Order>,
+  cursor: Str,
+  limit: Int,
+) -> EntryPage {
+  var known: owed.Known = Map()
+  page =
+    rows.page(cursor, limit, ((_, id), entry) => of_entry_with(state, kind, id, entry, edit known))
+  EntryPage { items: page.items, next: page.next }
 }
 
 // An entry as a match or a split shows it, whether it's a member, a part or a whole.
