@@ -77,6 +77,10 @@ pub fn correct_entry(edit state: State, key: EntryKey, correction: Correction) -
   }
 
   var entry = error.found(state.entries.get(key))
+
+  // The store checks that a split invoice is in no match on every entry that's written, even if
+  // only its description changed. That rule's proof starts from any rows at all, so it needs this
+  // test.
   if entry.split is not none and entry.match_id is not none {
     panic("a split invoice is in no match")
   }

@@ -150,9 +150,7 @@ pub proof fn live_matches_share_nothing(state: State, a: Text, b: Text) {
   require state.reversals.row(a) is none, state.reversals.row(b) is none
 
   claim if state.matches.row(a) is some(first) and state.matches.row(b) is some(second) {
-    every x in first.members {
-      every y in second.members { x.kind != y.kind or x.id != y.id }
-    }
+    share_nothing(first, second)
   }
 }
 
